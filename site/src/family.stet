@@ -1,0 +1,72 @@
+// A family is one puzzle: who there is to ask, what they want, and how heavy the turnip is.
+import json { Json }
+import ./cast { Who }
+import ./conditions { Demand }
+import ./favors { Bargain }
+import ./line { Line }
+
+pub type Outcome = tumbled | stuck | pulled_up
+
+pub type Family {
+  pub readonly helpers: List<Who>,     // They're in the order that they arrive.
+  pub readonly offers: List<Bargain>,  // A helper joins for any one of theirs.
+  pub readonly demands: List<Demand>,
+  pub readonly weight: Int,
+  pub readonly winning_line: Line,
+}
+  // Every family can win: there's a line that its helpers would agree to, and that does the job.
+  // allow(slow-guard): a family is no larger than the cast.
+  claim every bargain in @winning_line.bargains {
+    @helpers.has(bargain.who) and @offers.has(bargain)
+  }
+  claim outcome(@demands, @weight, @winning_line) == :pulled_up
+
+pub Family is Json
+
+// Builds a family backward from its answer. The turnip weighs just what that line can pull, and a
+// demand that the line would break is left out.
+pub fn Family.around(
+  line: Line,
+  arrivals: [Who],
+  other_offers: [Bargain],
+  demands: [Demand],
+) -> Family {
+  claim result.winning_line == line and result.weight == line.strength()
+
+  latecomers = line.bargains.map(bargain => bargain.who).filter(who => not arrivals.has(who))
+  Family {
+    helpers: arrivals + latecomers,
+    offers: line.bargains + other_offers,
+    demands: demands.filter(demand => not demand.is_broken(line)),
+    weight: line.strength(),
+    winning_line: line,
+  }
+}
+
+fn outcome(demands: [Demand], weight: Int, line: Line) -> Outcome {
+  if demands.any(demand => demand.is_broken(line)) { return :tumbled }
+  if line.strength() >= weight { :pulled_up } else { :stuck }
+}
+
+pub fn Family.pull(self, line: Line) -> Outcome {
+  spec all_hold_on = every bargain in line.bargains { not @lets_go(bargain.who, line) }
+  claim (result == :tumbled) == not all_hold_on
+  claim (result == :pulled_up) == (all_hold_on and line.strength() >= @weight)
+
+  outcome(@demands, @weight, line)
+}
+
+pub fn Family.lets_go(self, who: Who, line: Line) -> Bool {
+  // Nobody lets go for a reason that they didn't state, or holds on in spite of one that they did.
+  claim result == any demand in @demands_of(who) { demand.is_broken(line) }
+
+  @demands.any(demand => demand.who == who and demand.is_broken(line))
+}
+
+pub fn Family.demands_of(self, who: Who) -> List<Demand> {
+  @demands.filter(demand => demand.who == who)
+}
+
+pub fn Family.offers_of(self, who: Who) -> List<Bargain> {
+  @offers.filter(offer => offer.who == who)
+}

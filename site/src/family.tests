@@ -1,0 +1,17 @@
+import ./samples { small_family }
+
+test "the turnip comes up for its exact weight, and not for one less" {
+  family = small_family()
+  var line = copy family.winning_line
+  expect family.pull(line) == :pulled_up
+  line.dismiss(:mouse)
+  expect family.pull(line) == :stuck
+}
+
+test "a line that's strong enough still tumbles if one helper lets go" {
+  family = small_family()
+  var line = copy family.winning_line
+  line.move(:fig, 0)
+  expect family.pull(line) == :tumbled
+  expect line.everyone().filter(who => family.lets_go(who, line)) == [:granny]
+}
