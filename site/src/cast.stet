@@ -30,4 +30,6 @@ pub const gardeners: List<Who> = [:parent, :child]
 
 pub fn Who.is_helper(self) -> Bool { self != :parent and self != :child }
 
+pub type Helper = Who where it.is_helper()
+
 claim every who: Who { who.strength > 0 }

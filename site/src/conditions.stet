@@ -19,6 +19,15 @@ pub data Demand { who: Who, condition: Condition }
 pub Condition is Json
 pub Demand is Json
 
+// The other party to the quarrel, if it has one.
+pub fn Condition.subject(self) -> Who? {
+  match self {
+    :wont_hold(who) | :wont_be_held_by(who) | :apart_from(who) | :next_to(who) => who
+    :jealous_of(who, _) | :sorry_must_help(who) => who
+    :last | :not_last => none
+  }
+}
+
 // Someone who isn't in the line has nothing to complain about.
 pub fn Demand.is_broken(self, line: Line) -> Bool {
   place = line.place_of(@who) else return false

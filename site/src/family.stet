@@ -70,3 +70,8 @@ pub fn Family.demands_of(self, who: Who) -> List<Demand> {
 pub fn Family.offers_of(self, who: Who) -> List<Bargain> {
   @offers.filter(offer => offer.who == who)
 }
+
+// The noise of the first pull brings out three helpers, and each pull after that brings two more.
+pub fn arrived_after(helpers: [Who], pulls: Size) -> List<Who> {
+  helpers.first_items(if pulls == 0 { 0 } else { 2 * pulls + 1 })
+}

@@ -1,6 +1,6 @@
 // What a helper can be given in return for pulling.
 import json { Json }
-import ./cast { Who }
+import ./cast { Helper, Who }
 
 pub type Treat =
   | bun
@@ -17,7 +17,7 @@ pub type Treat =
 
 pub type Favor = treat(Treat) | apology(from: Who)
 
-pub data Bargain { key who: Who, favor: Favor } where who.is_helper()
+pub data Bargain { key who: Helper, favor: Favor }
 
 pub Treat is Json
 pub Favor is Json
