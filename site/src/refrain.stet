@@ -1,0 +1,93 @@
+// The refrain, which goes along the line from its tail to the turnip, with a verse for each.
+import ./cast { Who }
+import ./conditions { Condition }
+import ./family { Family, Outcome }
+import ./favors { Favor }
+import ./line { Line }
+import ./names { Names, capitalized }
+import ./words { marks, treat_name, treat_rhyme }
+
+pub data Verse { key who: Who, lead: Text, name: Text, grudges: List<Text>, bargain: Text }
+
+pub fn refrain(family: Family, line: Line, names: Names) -> List<Verse> {
+  // It names everyone in the line, in their order, and nobody twice.
+  claim result.map(verse => verse.who) == line.everyone().reversed()
+  claim every verse in result { verse.name == names.of(verse.who) }
+  claim every i, a in result {
+    every j, b in result { i == j or a.who != b.who }
+  }
+
+  // Each helper's verse has the bargain that was struck with that helper.
+  claim every verse in result {
+    every bargain in line.bargains {
+      if bargain.who == verse.who { verse.bargain == favor_rhyme(bargain.favor) }
+    }
+  }
+
+  chain = line.everyone().reversed()
+  chain.map(who => Verse {
+    who,
+    lead: if who == chain[0] { "There was" } else { "holding on to" },
+    name: names.of(who),
+    grudges: family.demands_of(who).filter_map(demand => grudge(demand.condition)),
+    bargain: if line.favor_of(who) is some(favor) {
+      favor_rhyme(favor)
+    } else {
+      gardener_rhyme(who)
+    },
+  })
+}
+
+// What follows the name on the verse's first line.
+pub fn Verse.aside(self) -> Text {
+  if @grudges.is_empty() { "," } else { ", who {@grudges.join(" and ")}," }
+}
+
+pub fn Verse.second_line(self) -> Text {
+  joint = if @grudges.is_empty() { "who" } else { "but" }
+
+  // A comma goes inside a closing quotation mark.
+  "{joint} {@bargain},".replace("”,", ",”")
+}
+
+pub fn Verse.text(self) -> Text { "{@lead} {@name}{@aside()} {@second_line()}" }
+
+// The closing couplet. It's left hanging until this line has pulled.
+pub fn ending(outcome: Outcome?) -> (Text, Text) {
+  last = match outcome {
+    none => "Will it come? Give a pull, and we’ll see…"
+    some(:stuck) => "But the turnip, the turnip, it would not come free."
+    some(:tumbled) => "Then someone let go. Down they went! Dearie me!"
+    some(:pulled_up) => "And POP! went the turnip. The turnip came free!"
+  }
+
+  ("holding on to the turnip. A-one, two, three!", last)
+}
+
+fn gardener_rhyme(who: Who) -> Text {
+  if who == :parent {
+    "had planted a seed that was ever so wee"
+  } else {
+    "said, “I can help! You can count upon me”"
+  }
+}
+
+fn favor_rhyme(favor: Favor) -> Text {
+  match favor {
+    :treat(treat) => treat_rhyme(treat)
+    :apology(from) => "heard, “I’m sorry! {capitalized(marks(from).misdeed)}? That was me”"
+  }
+}
+
+fn grudge(condition: Condition) -> Text? {
+  match condition {
+    :wont_hold(other) => "wouldn’t hold {marks(other).back}"
+    :wont_be_held_by(other) => "wouldn’t be grabbed by {marks(other).grip}"
+    :apart_from(other) => "was cross about {marks(other).misdeed}"
+    :next_to(other) => "had to be near {marks(other).charm}"
+    :last => "was too ticklish to hold"
+    :not_last => "wouldn’t go last"
+    :jealous_of(_, treat) => "kept an eye on {treat_name(treat)}"
+    :sorry_must_help(_) => none  // The apology's own rhyme tells this one.
+  }
+}

@@ -1,0 +1,47 @@
+import random
+import ./favors { Treat }
+import ./generate { FamilyNumber, TurnipSize, make_family }
+import ./samples { deal, line_of, small_family, sorry }
+
+test "the refrain reads from the tail to the turnip" {
+  line = line_of([deal(:granny, :bun), sorry(:goat, :fig), deal(:fig, :kite)])
+  expect refrain(small_family(), line, Names { child: "Ada" }).map(verse => verse.text()) == [
+    "There was Cousin Fig, who kept an eye on the paper crown, but was given the kite that goes up with a wheee,",
+    "holding on to the goat, who heard, “I’m sorry! The frog in the bed? That was me,”",
+    "holding on to Granny Dot, who wouldn’t hold a jammy coat, but was promised the last sticky bun for tea,",
+    "holding on to Ada, who said, “I can help! You can count upon me,”",
+    "holding on to Mama, who had planted a seed that was ever so wee,",
+  ]
+}
+
+test "the words that are read out name everyone in the line once, in order, and nobody else" (
+  number: FamilyNumber,
+  size: TurnipSize,
+  seed: u32,
+) {
+  family = make_family(number, size)
+  var rng = random.new(seed)
+  line = line_of(rng.sample(family.offers, rng.below(family.offers.size)))
+  verses = refrain(family, line, Names {}).map(verse => verse.text())
+  (heave, last) = ending(family.pull(line))
+  text = "{verses.join(" ")} {heave} {last}"
+
+  var heard = List<Who>()
+  for at in 0..text.size {
+    heard.append(Who.all.filter(who => text.bytes[at..].starts_with(who.title)))
+  }
+
+  expect heard.reversed() == line.everyone()
+}
+
+test "no two favors sound alike, and no two people's grudges do" {
+  favors = Treat.all.map(treat => Favor.treat(treat)) + Who.all.map(who => Favor.apology(who))
+  expect Set.of(favors.map(favor_rhyme)).size == favors.size
+  conditions = Who.all.flat_map(who => [
+    Condition.wont_hold(who),
+    :wont_be_held_by(who),
+    :apart_from(who),
+    :next_to(who),
+  ])
+  expect Set.of(conditions.filter_map(grudge)).size == conditions.size
+}
