@@ -1,4 +1,7 @@
 @import "stet/look";
+@import "./styles/scene.css";
+@import "./styles/field.css";
+@import "./styles/verses.css";
 
 @palette { color: #8e3b76; gray: warm }
 
@@ -17,7 +20,9 @@
   --radius: 12px;
 }
 
-body {
+html,
+body,
+.sheet {
   background: var(--paper);
   color: var(--ink);
 }
@@ -28,4 +33,69 @@ body {
   stroke-width: 2.2;
   stroke-linecap: round;
   stroke-linejoin: round;
+}
+
+.portrait {
+  flex: none;
+  border-radius: 50%;
+  background: #e3edd2;
+}
+
+.sheet {
+  max-width: 1400px;
+  margin: 0 auto;
+  padding: 0 24px 48px;
+}
+
+.masthead {
+  display: flex;
+  align-items: center;
+  gap: 8px;
+  padding: 10px 0 6px;
+}
+
+.masthead h1 {
+  margin: 0 auto 0 0;
+  font-size: clamp(1.15rem, 3.4vw, 2rem);
+  line-height: 1.1;
+}
+
+h1 em {
+  color: var(--turnip);
+}
+
+.spread {
+  display: grid;
+  grid-template-columns: minmax(0, 1fr) minmax(0, 27rem);
+  align-items: start;
+  gap: 24px;
+  margin-top: 14px;
+}
+
+.spread > section > header {
+  display: flex;
+  align-items: center;
+  justify-content: space-between;
+  flex-wrap: wrap;
+  gap: 0 12px;
+  min-height: 36px;
+  margin-bottom: 6px;
+}
+
+.spread h2 {
+  margin: 0;
+  font-size: 1.25rem;
+  font-style: italic;
+}
+
+@media (max-width: 900px) {
+  .sheet { padding-inline: 10px; }
+  .spread { grid-template-columns: minmax(0, 1fr); }
+}
+
+@media (prefers-reduced-motion: reduce) {
+  * {
+    animation: none !important;
+    transition: none !important;
+  }
 }

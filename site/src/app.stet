@@ -1,20 +1,23 @@
-import ./art/figure { Figure, Pose }
-import ./art/head { Mood }
-import ./cast { Who }
-import ./favors { Treat }
+import site
+import ./field { Field }
+import ./game
+import ./verses { Verses }
 
-// For now, the page is a sheet of everyone in the cast.
+const config = site.Config { base: "./" }
+
 view Page() {
-  <svg class="drawing" viewBox="0 0 1200 560" role="img" aria-label="The cast">
-    for i, who in Who.all key who {
-      <g transform="translate({80 + i % 9 * 130} {260 + i / 9 * 270})">
-        <Figure
-          who={who}
-          pose={Pose.all[i % 4]}
-          mood={Mood.all[i % 5]}
-          favor={:treat(Treat.all[i % 11])}
-        />
-      </g>
-    }
-  </svg>
+  <div class="light sheet">
+    <header class="masthead">
+      <h1>"Everyone Pull the " <em>"Turnip"</em></h1>
+    </header>
+    <main>
+      <Field/>
+      <div class="spread">
+        <section class="refrain" aria-label="The refrain">
+          <header><h2>"The refrain"</h2></header>
+          <Verses verses={game.verses} couplet={game.couplet}/>
+        </section>
+      </div>
+    </main>
+  </div>
 }

@@ -63,6 +63,11 @@ pub fn Family.lets_go(self, who: Who, line: Line) -> Bool {
   @demands.any(demand => demand.who == who and demand.is_broken(line))
 }
 
+// Those who won't hold on, from the tail of the line forward.
+pub fn Family.sulkers(self, line: Line) -> List<Who> {
+  line.everyone().reversed().filter(who => @lets_go(who, line))
+}
+
 pub fn Family.demands_of(self, who: Who) -> List<Demand> {
   @demands.filter(demand => demand.who == who)
 }

@@ -13,5 +13,5 @@ test "a line that's strong enough still tumbles if one helper lets go" {
   var line = copy family.winning_line
   line.move(:fig, 0)
   expect family.pull(line) == :tumbled
-  expect line.everyone().filter(who => family.lets_go(who, line)) == [:granny]
+  expect family.sulkers(line) == [:granny]
 }

@@ -1,0 +1,37 @@
+// What the storyteller says between refrains.
+import ./family { Family }
+import ./generate { TurnipSize }
+import ./line { Line }
+import ./names { Names, capitalized }
+import ./tale { Tale }
+
+pub fn tell(tale: Tale, names: Names, size: TurnipSize) -> Text {
+  if tale.attempts.is_empty() { return "{opening(names, size)} Give it a pull!" }
+  if tale.outcome() is none { return prospects(tale, names) }
+  result = aftermath(tale.family, tale.line, names)
+  if tale.is_won() or tale.newcomers().is_empty() { return result }
+  "{result} The noise brought out {names.listed(tale.newcomers())}."
+}
+
+pub fn opening(names: Names, size: TurnipSize) -> Text {
+  "{names.heading(:parent)} and {names.child} grew a turnip for supper. It grew and it grew, until it was {size.name}."
+}
+
+pub fn aftermath(family: Family, line: Line, names: Names) -> Text {
+  match family.pull(line) {
+    :tumbled =>
+      "{capitalized(names.listed(family.sulkers(line)))} let go, and the line fell in a heap."
+    :stuck => "They pulled with a strength of {line.strength()}, but needed {family.weight - line.strength()} more."
+    :pulled_up => "All {line.everyone().size} of them pulled together, and up came the turnip!"
+  }
+}
+
+fn prospects(tale: Tale, names: Names) -> Text {
+  match tale.family.pull(tale.line) {
+    :tumbled => "Uh-oh. {capitalized(names.listed(tale.family.sulkers(tale.line)))} won’t hold on like this. Try other places, or other favors."
+    :pulled_up => "Nobody is grumbling, and the turnip looks nervous. Pull!"
+    :stuck if tale.present() != tale.family.helpers =>
+      "Everyone in the line is holding on. Each pull brings out more of the family."
+    :stuck => "Everyone in the line is holding on, but it isn’t strong enough yet."
+  }
+}

@@ -1,0 +1,21 @@
+// Steps that the page's tests share.
+import json
+import test_tabs { BrowserTab, css, open_tab, wait }
+import ./samples { small_family }
+import ./tale { Tale }
+
+// Opens the page on the hand-made family, whose every answer can be worked out by hand.
+pub fn open_small_tale() -> BrowserTab {
+  tab = open_tab("/")
+  tale = json.encode(Tale(small_family()))
+  tab.store(:local, "turnip", `{"number":1,"size":"big","names":{},"tale":` + tale + "}")
+  tab.reload()
+  tab
+}
+
+pub fn pull(tab: BrowserTab) {
+  tab.click("Pull!")
+  wait(2s)
+}
+
+pub fn teller(tab: BrowserTab) -> Text { tab.texts(css(".teller")).join("") }

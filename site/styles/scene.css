@@ -1,0 +1,130 @@
+/* Everyone leans by the same angle from the ground, so hands stay on the coats that they hold. */
+@property --lean {
+  syntax: "<angle>";
+  inherits: true;
+  initial-value: 0deg;
+}
+
+.scene {
+  container-type: size;
+  overflow: clip;
+  background: linear-gradient(
+    color-mix(in oklab, #bfe1ee, #d8b4d4 calc(var(--daytime) * 100%)),
+    color-mix(in oklab, #f2f7e4, #ffd59a calc(var(--daytime) * 100%)) 65%
+  );
+}
+
+/* --unit is one unit of the drawings. It shrinks as the line grows, so that everyone fits. */
+.stage {
+  --unit: min(100cqh / 380, 100cqw / (var(--people) * 100 + 380));
+  --lean: 6deg;
+  position: relative;
+  isolation: isolate;
+  display: flex;
+  align-items: flex-end;
+  justify-content: center;
+  height: 100%;
+  padding-left: calc(80 * var(--unit));
+}
+
+.stage svg {
+  display: block;
+  max-width: none;
+  overflow: visible;
+}
+
+.backdrop {
+  position: absolute;
+  z-index: -2;
+  bottom: 0;
+  left: calc(50% - 1400 * var(--unit));
+  width: calc(2800 * var(--unit));
+}
+
+.sun { transition: transform 1.5s; }
+
+.bed {
+  z-index: -1;
+  flex: none;
+  width: calc(280 * var(--unit));
+}
+
+.stage .helpers {
+  display: flex;
+  flex-flow: row nowrap;
+  gap: 0;
+  margin: 0;
+  padding: 0;
+  list-style: none;
+}
+
+.place {
+  flex: none;
+  width: calc(100 * var(--unit));
+  height: calc(320 * var(--unit));
+}
+
+.place svg { pointer-events: none; }
+
+.tag {
+  display: block;
+  width: min-content;
+  min-width: 76%;
+  max-width: 96%;
+  margin: calc(15 * var(--unit)) auto 0;
+  padding: 0.15em 0.1em;
+  border-radius: 0.4em;
+  color: var(--page);
+  font-size: calc(18 * var(--unit));
+  font-weight: 700;
+  line-height: 1;
+  text-align: center;
+  overflow-wrap: break-word;
+}
+
+.tag.cross { background: var(--temper); }
+
+.noise {
+  position: absolute;
+  top: 2%;
+  left: 50%;
+  translate: -50%;
+  rotate: -4deg;
+  color: var(--turnip);
+  font-size: max(22px, 54 * var(--unit));
+  font-style: italic;
+  font-weight: 700;
+  line-height: 1.1;
+  pointer-events: none;
+  animation: appear 0.35s cubic-bezier(0.3, 1.8, 0.6, 1);
+}
+
+.lean { transform: skewX(var(--lean)); }
+.lean .head { transform: skewX(calc(-1 * var(--lean))) rotate(calc(-1 * var(--lean))); }
+.sulker .head { animation: shake-head 2.4s infinite; }
+
+[data-phase="heaving"] { animation: heave 0.5s ease-in-out infinite; }
+[data-phase="heaving"] .turnip { animation: budge 0.5s ease-in-out infinite; }
+
+[data-phase="tumbled"],
+[data-phase="pulled_up"] { --lean: 0deg; }
+
+:is([data-phase="tumbled"], [data-phase="pulled_up"]) .puller {
+  transform: translate(34px, -14px) rotate(-44deg);
+  transition: transform 0.5s cubic-bezier(0.4, 1.6, 0.6, 1);
+}
+
+[data-phase="pulled_up"] .turnip {
+  transform: translate(-24px, -118px) rotate(-58deg) scale(0.92);
+  transition: transform 0.7s cubic-bezier(0.2, 1.7, 0.5, 1);
+}
+
+@keyframes heave { 60% { --lean: 22deg; } }
+@keyframes budge { 60% { transform: translateY(-5px) rotate(-2deg); } }
+@keyframes appear { from { scale: 0.4; opacity: 0; } }
+
+@keyframes shake-head {
+  0%, 40% { rotate: 0deg; }
+  10%, 30% { rotate: -8deg; }
+  20% { rotate: 8deg; }
+}
