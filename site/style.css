@@ -1,6 +1,7 @@
 @import "stet/look";
 @import "./styles/scene.css";
 @import "./styles/field.css";
+@import "./styles/cards.css";
 @import "./styles/verses.css";
 
 @palette { color: #8e3b76; gray: warm }

@@ -1,4 +1,6 @@
 import site
+import widgets/tooltips
+import ./cards { Cards }
 import ./field { Field }
 import ./game
 import ./verses { Verses }
@@ -13,11 +15,13 @@ view Page() {
     <main>
       <Field/>
       <div class="spread">
+        <Cards/>
         <section class="refrain" aria-label="The refrain">
           <header><h2>"The refrain"</h2></header>
           <Verses verses={game.verses} couplet={game.couplet}/>
         </section>
       </div>
     </main>
+    <tooltips.Tooltips/>
   </div>
 }

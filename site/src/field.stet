@@ -1,6 +1,5 @@
 // The top of the page: the picture, the storyteller's words and the button that pulls.
 import ./game
-import ./narration
 import ./scene { Place, Scene, Tableau, phase_after }
 
 live tableau = Tableau {
@@ -22,7 +21,7 @@ pub view Field() {
     </Scene>
     <div class="controls">
       <Gauge strength={game.tale.line.strength()} weight={game.tale.family.weight}/>
-      <p class="teller" role="status">{narration.tell(game.tale, game.names, game.size)}</p>
+      <p class="teller" role="status">{game.telling}</p>
       <div class="actions">
         <button class="primary pull" on.click={game.pull()}>"Pull!"</button>
       </div>

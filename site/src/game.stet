@@ -1,8 +1,11 @@
 // The tale that's being told, which is saved in the browser, and the moves that change it.
 import json { Json }
 import storage
+import ./cast { Who }
+import ./favors { Bargain }
 import ./generate { FamilyNumber, TurnipSize, make_family }
 import ./names { Names }
+import ./narration
 import ./refrain { ending, refrain }
 import ./tale { Tale }
 
@@ -10,13 +13,17 @@ data Saved is Json { number: FamilyNumber, size: TurnipSize, names: Names, tale:
 
 const heave_time = 1500ms
 
-live store = storage.slot("turnip", fresh(1, :enormous, Names {}))
+live store = storage.slot("turnip", fresh(1, :enormous, Names {}), on.outside_change: move_on())
+
+// Something for the storyteller to say about the latest move, until the next one.
+var remark: Text? = none
 
 pub live tale = @store.value.tale
 pub live names = @store.value.names
 pub live size = @store.value.size
 pub live verses = refrain(@tale.family, @tale.line, @names)
 pub live couplet = ending(@tale.outcome())
+pub live telling = @remark else narration.tell(@tale, @names, @size)
 
 fn fresh(family_number: FamilyNumber, turnip: TurnipSize, called: Names) -> Saved {
   Saved {
@@ -27,9 +34,35 @@ fn fresh(family_number: FamilyNumber, turnip: TurnipSize, called: Names) -> Save
   }
 }
 
+// Drops whatever was being said about the line as it used to be.
+fn move_on() { @remark = none }
+
+pub fn ask(who: Who) { @store.change(it => it.tale.ask(who)) }
+
+pub fn strike(bargain: Bargain) {
+  if @tale.line.bargains.has(bargain) { return }
+  move_on()
+  if @tale.line.holder_of(bargain.favor) is some(rival) {
+    @remark = narration.walkout(rival, bargain, @names)
+  }
+
+  @store.change(it => it.tale.strike(bargain))
+}
+
+pub fn dismiss(who: Who) {
+  move_on()
+  @store.change(it => it.tale.dismiss(who))
+}
+
+pub fn move(who: Who, to: Int) {
+  move_on()
+  @store.change(it => it.tale.move(who, to))
+}
+
 pub action pull() {
   skip if running
 
   await sleep(heave_time)
+  move_on()
   @store.change(it => it.tale.pull())
 }

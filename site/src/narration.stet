@@ -1,8 +1,11 @@
 // What the storyteller says between refrains.
+import ./cast { Who }
 import ./family { Family }
+import ./favors { Bargain }
 import ./generate { TurnipSize }
 import ./line { Line }
 import ./names { Names, capitalized }
+import ./speech { favor_name }
 import ./tale { Tale }
 
 pub fn tell(tale: Tale, names: Names, size: TurnipSize) -> Text {
@@ -24,6 +27,10 @@ pub fn aftermath(family: Family, line: Line, names: Names) -> Text {
     :stuck => "They pulled with a strength of {line.strength()}, but needed {family.weight - line.strength()} more."
     :pulled_up => "All {line.everyone().size} of them pulled together, and up came the turnip!"
   }
+}
+
+pub fn walkout(rival: Who, bargain: Bargain, names: Names) -> Text {
+  "{names.heading(bargain.who)} got {favor_name(bargain.favor, names)}, so {names.of(rival)} let go and stomped off."
 }
 
 fn prospects(tale: Tale, names: Names) -> Text {

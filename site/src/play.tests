@@ -19,3 +19,8 @@ pub fn pull(tab: BrowserTab) {
 }
 
 pub fn teller(tab: BrowserTab) -> Text { tab.texts(css(".teller")).join("") }
+
+pub fn recruit(tab: BrowserTab, name: Str, favor: Str) {
+  tab.click("Ask {name}")
+  tab.click("Give {name} {favor}")
+}

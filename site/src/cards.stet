@@ -1,0 +1,170 @@
+// A card for each helper who has come out, where the player asks, bargains and arranges.
+import icons { Icon }
+import ./art/figure { Portrait }
+import ./art/props { PropIcon }
+import ./cast { Who }
+import ./conditions { Demand }
+import ./favors { Bargain }
+import ./game
+import ./speech { favor_name, pastime, stated }
+
+pub view Cards() {
+  live present = game.tale.present()
+  live to_come = game.tale.family.helpers.size - @present.size
+
+  <section aria-label="The family">
+    <header>
+      <h2>"Who will help?"</h2>
+      if @to_come > 0 and not game.tale.is_won() {
+        <small class="to-come">"{@to_come} more to come. Pull to bring them out!"</small>
+      }
+    </header>
+    if @present.is_empty() { <HowToPlay/> }
+    <div class="cards">
+      for who in @present { <Card who={who}/> }
+    </div>
+  </section>
+}
+
+view HowToPlay() {
+  <ol class="how-to-play">
+    <li>
+      <Portrait who={:child} mood={:straining}/>
+      <b>"Pull, and ask"</b>
+      "The noise brings out the family. Ask each of them what it would take."
+    </li>
+    <li>
+      <Portrait who={:pig} mood={:glad}/>
+      <b>"Strike bargains"</b>
+      "Everyone joins for a favor, but there’s only one of each to give."
+    </li>
+    <li>
+      <Portrait who={:granny} mood={:cross}/>
+      <b>"Mind the grudges"</b>
+      "Stand them where they’ll all hold on. If one lets go, down you go!"
+    </li>
+  </ol>
+}
+
+view Card(who: Who) {
+  live name = game.names.of(who)
+  live is_asked = game.tale.asked.has(who)
+  live is_in_line = game.tale.line.has(who)
+  live is_cross = game.tale.family.lets_go(who, game.tale.line)
+
+  // In the family's own order, the winning offer would always come first.
+  live offers = game.tale.family.offers_of(who).sorted_by(it => favor_name(it.favor, game.names))
+
+  <article
+    class="helper"
+    id="card-{who.name}"
+    tabindex="-1"
+    aria-label={@name}
+    class.joined={@is_in_line}
+    class.cross={@is_cross}
+  >
+    <header>
+      <Portrait
+        who={who}
+        mood={if @is_cross { :cross } else if @is_in_line { :glad } else { :calm }}
+      />
+      <hgroup>
+        <h3>{game.names.heading(who)}</h3>
+        <p>"Strength {who.strength}"</p>
+      </hgroup>
+      if not game.tale.is_won() {
+        if game.tale.line.place_of(who) is some(place) {
+          <Moves who={who} place={place}/>
+        } else if not @is_asked {
+          <button class="ask" aria-label="Ask {@name}" on.click={game.ask(who)}>"Ask"</button>
+        }
+      }
+    </header>
+    if @is_asked {
+      <ul class="demands">
+        for demand in game.tale.family.demands_of(who) key demand.condition {
+          <Saying demand={demand}/>
+        }
+      </ul>
+      <div class="offers">
+        for i, offer in @offers key offer.favor {
+          <span>
+            if i == 0 { "I’ll come for" } else { "or for" }
+          </span>
+          <Offer offer={offer}/>
+        }
+      </div>
+    } else {
+      <p class="pastime">"{game.names.heading(who)} {pastime(who)}"</p>
+    }
+  </article>
+}
+
+view Saying(demand: Demand) {
+  live is_broken = demand.is_broken(game.tale.line)
+
+  <li class.broken={@is_broken}>
+    <q>{stated(demand.condition, game.names)}</q>
+    if @is_broken {
+      <span role="img" aria-label="Not met"><Icon name={icons.cloud_lightning}/></span>
+    } else if game.tale.line.has(demand.who) {
+      <span role="img" aria-label="Met"><Icon name={icons.check}/></span>
+    }
+  </li>
+}
+
+view Offer(offer: Bargain) {
+  live holder = game.tale.line.holder_of(offer.favor)
+  live words = favor_name(offer.favor, game.names)
+  live warning = if @holder is some(rival) and rival != offer.who {
+    "{game.names.heading(rival)} has it"
+  } else {
+    ""
+  }
+
+  <button
+    aria-label="Give {game.names.of(offer.who)} {@words}"
+    aria-description={@warning}
+    aria-pressed={@holder == offer.who}
+    disabled={game.tale.is_won()}
+    on.click={game.strike(offer)}
+  >
+    <PropIcon favor={offer.favor}/>
+    <span>
+      {@words} if @warning != "" { <small>{@warning}</small> }
+    </span>
+  </button>
+}
+
+view Moves(who: Who, place: Int) {
+  live name = game.names.of(who)
+
+  <div class="moves">
+    <button
+      class="ghost icon"
+      aria-label="Move {@name} back"
+      data-tip="Further from the turnip"
+      disabled={place == game.tale.line.bargains.size - 1}
+      on.click={game.move(who, place + 1)}
+    >
+      <Icon name={icons.arrow_left}/>
+    </button>
+    <button
+      class="ghost icon"
+      aria-label="Move {@name} forward"
+      data-tip="Nearer the turnip"
+      disabled={place == 0}
+      on.click={game.move(who, place - 1)}
+    >
+      <Icon name={icons.arrow_right}/>
+    </button>
+    <button
+      class="ghost icon"
+      aria-label="Let {@name} sit out"
+      data-tip="Sit out"
+      on.click={game.dismiss(who)}
+    >
+      <Icon name={icons.x}/>
+    </button>
+  </div>
+}
