@@ -16,7 +16,9 @@ pub view Cards() {
     <header>
       <h2>"Who will help?"</h2>
       if @to_come > 0 and not game.tale.is_won() {
-        <small class="to-come">"{@to_come} more to come. Pull to bring them out!"</small>
+        <small class="aside">"{@to_come} more to come. Pull to bring them out!"</small>
+      } else if game.tale.line.bargains.size > 1 and not game.tale.is_won() {
+        <small class="aside">"Drag helpers in the picture to change their places."</small>
       }
     </header>
     if @present.is_empty() { <HowToPlay/> }
@@ -41,7 +43,7 @@ view HowToPlay() {
     <li>
       <Portrait who={:granny} mood={:cross}/>
       <b>"Mind the grudges"</b>
-      "Stand them where they’ll all hold on. If one lets go, down you go!"
+      "Drag them about until they’ll all hold on. If one lets go, down you go!"
     </li>
   </ol>
 }

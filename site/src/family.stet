@@ -33,7 +33,7 @@ pub fn Family.around(
 ) -> Family {
   claim result.winning_line == line and result.weight == line.strength()
 
-  latecomers = line.bargains.map(bargain => bargain.who).filter(who => not arrivals.has(who))
+  latecomers = line.helpers().filter(who => not arrivals.has(who))
   Family {
     helpers: arrivals + latecomers,
     offers: line.bargains + other_offers,

@@ -1,6 +1,7 @@
 // The top of the page: the picture, the storyteller's words and the button that pulls.
+import extra/sortable { Sortable }
 import ./game
-import ./scene { Place, Scene, Tableau, phase_after }
+import ./scene { Helpers, Place, Scene, Tableau, phase_after }
 
 live tableau = Tableau {
   family: game.tale.family,
@@ -13,11 +14,11 @@ live tableau = Tableau {
 pub view Field() {
   <section class="garden" aria-label="The garden">
     <Scene tableau={@tableau}>
-      <ul class="helpers">
-        for bargain in game.tale.line.bargains.reversed() {
-          <li><Place tableau={@tableau} who={bargain.who}/></li>
-        }
-      </ul>
+      if game.tale.is_won() or game.tale.line.bargains.size < 2 {
+        <Helpers tableau={@tableau}/>
+      } else {
+        <MovableHelpers/>
+      }
     </Scene>
     <div class="controls">
       <Gauge strength={game.tale.line.strength()} weight={game.tale.family.weight}/>
@@ -27,6 +28,23 @@ pub view Field() {
       </div>
     </div>
   </section>
+}
+
+// The picture runs from the tail to the turnip, which is the opposite of how places are counted.
+view MovableHelpers() {
+  live helpers = game.tale.line.helpers().reversed()
+
+  <Sortable
+    class="helpers"
+    label="The line, from its tail"
+    flow={:across}
+    items={@helpers}
+    id={who => who}
+    name={who => game.names.of(who)}
+    on.move={game.move(value.id, @helpers.size - 1 - value.to.index)}
+  >
+    view row(who) { <Place tableau={@tableau} who={who}/> }
+  </Sortable>
 }
 
 view Gauge(strength: Int, weight: Int) {

@@ -15,8 +15,10 @@ pub Line is Json
 
 pub fn Line.new() -> Line { Line { bargains: [] } }
 
+pub fn Line.helpers(self) -> List<Who> { @bargains.map(bargain => bargain.who) }
+
 // Everyone who pulls, starting at the turnip.
-pub fn Line.everyone(self) -> List<Who> { gardeners + @bargains.map(bargain => bargain.who) }
+pub fn Line.everyone(self) -> List<Who> { gardeners + @helpers() }
 
 pub fn Line.place_of(self, who: Who) -> Int? { @bargains.find_where(bargain => bargain.who == who) }
 

@@ -49,6 +49,12 @@ pub view Scene(tableau: Tableau, children: view()) {
   </div>
 }
 
+pub view Helpers(tableau: Tableau) {
+  <ul class="helpers">
+    for who in tableau.line.helpers().reversed() { <li><Place tableau={tableau} who={who}/></li> }
+  </ul>
+}
+
 pub view Place(tableau: Tableau, who: Who) {
   live is_sulking = tableau.family.lets_go(who, tableau.line)
 

@@ -1,4 +1,4 @@
-.to-come,
+.aside,
 .pastime,
 .offers > span {
   color: var(--faded-ink);
@@ -79,6 +79,7 @@
   padding-inline: 1.1em;
   border: 2px solid var(--turnip);
   border-radius: 20px;
+  background: #fbeef7;
   color: var(--turnip);
   font-size: 1rem;
   font-weight: 700;
@@ -147,6 +148,7 @@
   min-height: 40px;
   padding: 2px 6px;
   border: 1px solid #c9b48f;
+  background: white;
   color: var(--ink);
   font-size: 0.94rem;
   line-height: 1.05;
@@ -154,7 +156,9 @@
   white-space: normal;
 }
 
-.offers [aria-pressed="true"] {
+.offers button:hover { background: #f3f9e9; }
+
+.offers button[aria-pressed="true"] {
   border-color: var(--leaf);
   background: #dff0cb;
   box-shadow: inset 0 0 0 1px var(--leaf);

@@ -58,6 +58,34 @@
   list-style: none;
 }
 
+.helpers .sortable-row {
+  position: relative;
+  flex: none;
+  padding: 0;
+  border: 0;
+  background: none;
+  box-shadow: none;
+}
+
+/* Those who fall over land behind whoever is still standing. */
+.helpers li:has(.sulker) { z-index: 1; }
+
+/* The whole figure is the handle, so that a small finger can't miss it. */
+.helpers .sortable-handle {
+  position: absolute;
+  z-index: 1;
+  inset: 0;
+  width: 100%;
+  min-width: 0;
+  height: 100%;
+  margin: 0;
+  padding: calc(310 * var(--unit) - 12px) calc(50 * var(--unit) - 9px) calc(10 * var(--unit));
+  overflow: hidden;
+  color: #d9bfa5;
+}
+
+.helpers .sortable-handle:is(:hover, :focus-visible) { background-color: #fff3; }
+
 .place {
   flex: none;
   width: calc(100 * var(--unit));
@@ -111,14 +139,15 @@
 
 :is([data-phase="tumbled"], [data-phase="pulled_up"]) .puller {
   transform: translate(34px, -14px) rotate(-44deg);
-  transition: transform 0.5s cubic-bezier(0.4, 1.6, 0.6, 1);
+  animation: from-rest 0.5s cubic-bezier(0.4, 1.6, 0.6, 1);
 }
 
 [data-phase="pulled_up"] .turnip {
   transform: translate(-24px, -118px) rotate(-58deg) scale(0.92);
-  transition: transform 0.7s cubic-bezier(0.2, 1.7, 0.5, 1);
+  animation: from-rest 0.7s cubic-bezier(0.2, 1.7, 0.5, 1);
 }
 
+@keyframes from-rest { from { transform: none; } }
 @keyframes heave { 60% { --lean: 22deg; } }
 @keyframes budge { 60% { transform: translateY(-5px) rotate(-2deg); } }
 @keyframes appear { from { scale: 0.4; opacity: 0; } }
