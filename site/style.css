@@ -52,7 +52,7 @@ body,
   display: flex;
   align-items: center;
   gap: 8px;
-  padding: 10px 0 6px;
+  padding: 10px 0;
 }
 
 .masthead h1 {
@@ -60,6 +60,17 @@ body,
   font-size: clamp(1.15rem, 3.4vw, 2rem);
   line-height: 1.1;
 }
+
+.masthead button,
+.actions button:not(.primary) {
+  min-height: 38px;
+  border: 1px solid #c9b48f;
+  border-radius: 20px;
+  background: var(--page);
+  color: var(--ink);
+}
+
+.masthead button[aria-pressed="true"] { background: #fde9a9; }
 
 h1 em {
   color: var(--turnip);

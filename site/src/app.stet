@@ -1,9 +1,14 @@
+import icons { Icon }
 import site
 import widgets/tooltips
 import ./cards { Cards }
 import ./field { Field }
 import ./game
+import ./recital
 import ./verses { Verses }
+import ./voice { BrowserVoice, Voice }
+
+with Voice = BrowserVoice {}
 
 const config = site.Config { base: "./" }
 
@@ -11,14 +16,27 @@ view Page() {
   <div class="light sheet">
     <header class="masthead">
       <h1>"Everyone Pull the " <em>"Turnip"</em></h1>
+      <button
+        aria-pressed={recital.is_voice_on}
+        data-tip="Have the story read aloud"
+        on.click={recital.toggle_voice()}
+      >
+        <Icon name={if recital.is_voice_on { icons.volume_2 } else { icons.volume_x }}/>
+        <span>"Voice"</span>
+      </button>
     </header>
     <main>
       <Field/>
       <div class="spread">
         <Cards/>
         <section class="refrain" aria-label="The refrain">
-          <header><h2>"The refrain"</h2></header>
-          <Verses verses={game.verses} couplet={game.couplet}/>
+          <header>
+            <h2>"The refrain"</h2>
+            <button class="ghost" on.click={game.recite()}>
+              <Icon name={icons.play}/>"Recite it"
+            </button>
+          </header>
+          <Verses verses={game.verses} couplet={game.couplet} reading={recital.reading}/>
         </section>
       </div>
     </main>

@@ -1,7 +1,11 @@
 // The top of the page: the picture, the storyteller's words and the button that pulls.
 import extra/sortable { Sortable }
 import ./game
+import ./recital
 import ./scene { Helpers, Place, Scene, Tableau, phase_after }
+import ./verses { CoupletLines, VerseLines }
+
+live verse = if recital.reading is some(position) { game.verses.get(position) } else { none }
 
 live tableau = Tableau {
   family: game.tale.family,
@@ -9,6 +13,7 @@ live tableau = Tableau {
   names: game.names,
   phase: if game.pull.running { :heaving } else { phase_after(game.tale.outcome()) },
   pulls: game.tale.attempts.size,
+  spotlight: @verse?.who,
 }
 
 pub view Field() {
@@ -22,8 +27,9 @@ pub view Field() {
     </Scene>
     <div class="controls">
       <Gauge strength={game.tale.line.strength()} weight={game.tale.family.weight}/>
-      <p class="teller" role="status">{game.telling}</p>
+      <Teller/>
       <div class="actions">
+        if recital.reading is not none { <button on.click={recital.stop()}>"Skip"</button> }
         <button class="primary pull" on.click={game.pull()}>"Pull!"</button>
       </div>
     </div>
@@ -45,6 +51,20 @@ view MovableHelpers() {
   >
     view row(who) { <Place tableau={@tableau} who={who}/> }
   </Sortable>
+}
+
+view Teller() {
+  <p class="teller" role="status">
+    if @verse is some(verse) {
+      <VerseLines verse={verse}/>
+    } else if recital.reading is not none {
+      <CoupletLines couplet={game.couplet}/>
+    } else if game.pull.running {
+      "They pulled, and they pulled, and they pulled…"
+    } else {
+      {game.telling}
+    }
+  </p>
 }
 
 view Gauge(strength: Int, weight: Int) {

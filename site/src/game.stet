@@ -6,6 +6,7 @@ import ./favors { Bargain }
 import ./generate { FamilyNumber, TurnipSize, make_family }
 import ./names { Names }
 import ./narration
+import ./recital
 import ./refrain { ending, refrain }
 import ./tale { Tale }
 
@@ -35,7 +36,14 @@ fn fresh(family_number: FamilyNumber, turnip: TurnipSize, called: Names) -> Save
 }
 
 // Drops whatever was being said about the line as it used to be.
-fn move_on() { @remark = none }
+fn move_on() {
+  @remark = none
+  recital.stop()
+}
+
+pub fn recite() {
+  recital.begin(@verses.map(verse => verse.text()) + ["{@couplet.0} {@couplet.1}"])
+}
 
 pub fn ask(who: Who) { @store.change(it => it.tale.ask(who)) }
 
@@ -62,7 +70,9 @@ pub fn move(who: Who, to: Int) {
 pub action pull() {
   skip if running
 
-  await sleep(heave_time)
   move_on()
+  await sleep(heave_time)
+  @remark = none
   @store.change(it => it.tale.pull())
+  recite()
 }

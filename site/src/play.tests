@@ -16,6 +16,7 @@ pub fn open_small_tale() -> BrowserTab {
 pub fn pull(tab: BrowserTab) {
   tab.click("Pull!")
   wait(2s)
+  tab.click("Skip")
 }
 
 pub fn teller(tab: BrowserTab) -> Text { tab.texts(css(".teller")).join("") }

@@ -23,7 +23,14 @@ pub table phase_after(outcome: Outcome?) -> Phase {
 }
 
 // One moment of the story, with all that it takes to draw it.
-pub data Tableau { family: Family, line: Line, names: Names, phase: Phase, pulls: Size }
+pub data Tableau {
+  family: Family,
+  line: Line,
+  names: Names,
+  phase: Phase,
+  pulls: Size,
+  spotlight: Who? = none,
+}
 
 // The sun has set by this many pulls, though nobody is ever sent to bed.
 const pulls_in_a_day = 7
@@ -58,7 +65,7 @@ pub view Helpers(tableau: Tableau) {
 pub view Place(tableau: Tableau, who: Who) {
   live is_sulking = tableau.family.lets_go(who, tableau.line)
 
-  <div class="place">
+  <div class="place" class.reciting={tableau.spotlight == who}>
     <svg class="drawing" viewBox="-50 -230 100 230" aria-hidden="true">
       <g class={if @is_sulking { "sulker" } else { "lean puller" }}>
         <Figure

@@ -2,16 +2,23 @@
 import ./art/figure { Portrait }
 import ./refrain { Verse }
 
-pub view Verses(verses: [Verse], couplet: (Text, Text)) {
+pub view Verses(verses: [Verse], couplet: (Text, Text), reading: Int?) {
   <ol class="verses">
-    for verse in verses {
-      <li>
+    for i, verse in verses {
+      <li class.reciting={reading == i}>
         <Portrait who={verse.who} mood={:calm}/>
         <p><VerseLines verse={verse}/></p>
       </li>
     }
-    <li class="couplet"><p><span>"{couplet.0} "</span> <span>{couplet.1}</span></p></li>
+    <li class="couplet" class.reciting={reading == verses.size}>
+      <p><CoupletLines couplet={couplet}/></p>
+    </li>
   </ol>
+}
+
+pub view CoupletLines(couplet: (Text, Text)) {
+  <span>"{couplet.0} "</span>
+  <span>{couplet.1}</span>
 }
 
 pub view VerseLines(verse: Verse) {

@@ -112,6 +112,13 @@
 
 .tag.cross { background: var(--temper); }
 
+.reciting .tag {
+  background: #fde9a9;
+  color: var(--ink);
+}
+
+.place.reciting svg { animation: hop 0.45s 2; }
+
 .noise {
   position: absolute;
   top: 2%;
@@ -148,6 +155,7 @@
 }
 
 @keyframes from-rest { from { transform: none; } }
+@keyframes hop { 50% { translate: 0 -7%; } }
 @keyframes heave { 60% { --lean: 22deg; } }
 @keyframes budge { 60% { transform: translateY(-5px) rotate(-2deg); } }
 @keyframes appear { from { scale: 0.4; opacity: 0; } }

@@ -22,6 +22,7 @@
   border-radius: 10px;
 }
 
+.verses .reciting { background: #fde9a9; }
 .verses .portrait { width: 38px; }
 .verses p { margin: 0; }
 .verses span { display: block; }

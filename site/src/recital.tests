@@ -1,0 +1,50 @@
+import test_tabs { css, wait }
+import ./play { open_small_tale, pull, recruit, teller }
+
+type Listener { is_stuck: Bool = false }
+
+Listener is Voice {
+  fn say(self, _text: Str) {}
+  fn is_speaking(self) -> Bool { @is_stuck }
+  fn hush(self) {}
+}
+
+test "a pull is followed by each verse in turn, in silence" with test_tabs, Voice = Listener {} {
+  tab = open_small_tale()
+  tab.click("Pull!")
+  wait(2s)
+  expect teller(tab) == "There was Pip, who said, “I can help! You can count upon me,”"
+  expect tab.texts(css(".reciting b, .reciting .tag")) == ["Pip", "Pip"]
+  wait(4s)
+  expect tab.texts(css(".reciting b, .reciting .tag")) == ["Mama", "Mama"]
+  wait(4s)
+  expect teller(tab).ends_with("But the turnip, the turnip, it would not come free.")
+  wait(5s)
+  expect teller(tab).starts_with("They pulled with a strength of 4")
+  expect Voice.say.calls.is_empty()
+}
+
+test "the voice says just what's printed, even if it never reports an end"
+    with test_tabs, Voice = Listener { is_stuck: true } {
+  tab = open_small_tale()
+  pull(tab)
+  recruit(tab, "Granny Dot", "the sticky bun")
+  tab.click("Voice")
+  tab.click("Pull!")
+  wait(90s)
+  expect Voice.say.calls.size == 4
+  for i, printed in tab.texts(css(".verses li")) { expect Voice.say.calls[i].args.text == printed }
+}
+
+test "a change to the line cuts short a recital of the old one"
+    with test_tabs, Voice = Listener {} {
+  tab = open_small_tale()
+  pull(tab)
+  tab.click("Voice")
+  tab.click("Recite it")
+  hushes = Voice.hush.calls.size
+  recruit(tab, "Granny Dot", "the sticky bun")
+  expect tab.count(css(".reciting")) == 0 and Voice.hush.calls.size == hushes + 1
+  wait(1m)
+  expect Voice.say.calls.size == 1
+}
