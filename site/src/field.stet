@@ -29,7 +29,11 @@ pub view Field() {
       <Gauge strength={game.tale.line.strength()} weight={game.tale.family.weight}/>
       <Teller/>
       <div class="actions">
-        if recital.reading is not none { <button on.click={recital.stop()}>"Skip"</button> }
+        if recital.reading is not none {
+          <button on.click={recital.stop()}>"Skip"</button>
+        } else if not game.tale.is_won() and not game.tale.attempts.is_empty() {
+          <button disabled={game.pull.running} on.click={game.show_hint()}>"Hint"</button>
+        }
         <button class="primary pull" on.click={game.pull()}>"Pull!"</button>
       </div>
     </div>

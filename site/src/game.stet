@@ -4,6 +4,7 @@ import storage
 import ./cast { Who }
 import ./favors { Bargain }
 import ./generate { FamilyNumber, TurnipSize, make_family }
+import ./hints { next_hint }
 import ./names { Names }
 import ./narration
 import ./recital
@@ -45,7 +46,15 @@ pub fn recite() {
   recital.begin(@verses.map(verse => verse.text()) + ["{@couplet.0} {@couplet.1}"])
 }
 
-pub fn ask(who: Who) { @store.change(it => it.tale.ask(who)) }
+pub fn show_hint() {
+  move_on()
+  @remark = next_hint(@tale).text(@tale, @names)
+}
+
+pub fn ask(who: Who) {
+  @remark = none
+  @store.change(it => it.tale.ask(who))
+}
 
 pub fn strike(bargain: Bargain) {
   if @tale.line.bargains.has(bargain) { return }
