@@ -3,6 +3,7 @@
 @import "./styles/field.css";
 @import "./styles/cards.css";
 @import "./styles/verses.css";
+@import "./styles/book.css";
 
 @palette { color: #8e3b76; gray: warm }
 

@@ -1,6 +1,7 @@
 import icons { Icon }
 import site
 import widgets/tooltips
+import ./book { Book }
 import ./cards { Cards }
 import ./field { Field }
 import ./game
@@ -16,30 +17,40 @@ view Page() {
   <div class="light sheet">
     <header class="masthead">
       <h1>"Everyone Pull the " <em>"Turnip"</em></h1>
-      <button
-        aria-pressed={recital.is_voice_on}
-        data-tip="Have the story read aloud"
-        on.click={recital.toggle_voice()}
-      >
-        <Icon name={if recital.is_voice_on { icons.volume_2 } else { icons.volume_x }}/>
-        <span>"Voice"</span>
-      </button>
+      <VoiceButton/>
     </header>
     <main>
-      <Field/>
-      <div class="spread">
-        <Cards/>
-        <section class="refrain" aria-label="The refrain">
-          <header>
-            <h2>"The refrain"</h2>
-            <button class="ghost" on.click={game.recite()}>
-              <Icon name={icons.play}/>"Recite it"
-            </button>
-          </header>
-          <Verses verses={game.verses} couplet={game.couplet} reading={recital.reading}/>
-        </section>
-      </div>
+      if game.is_book_open {
+        <Book/>
+      } else {
+        <Field/>
+        <div class="spread">
+          <Cards/>
+          <Refrain/>
+        </div>
+      }
     </main>
     <tooltips.Tooltips/>
   </div>
+}
+
+view VoiceButton() {
+  <button
+    aria-pressed={recital.is_voice_on}
+    data-tip="Have the story read aloud"
+    on.click={recital.toggle_voice()}
+  >
+    <Icon name={if recital.is_voice_on { icons.volume_2 } else { icons.volume_x }}/>
+    <span>"Voice"</span>
+  </button>
+}
+
+view Refrain() {
+  <section class="refrain" aria-label="The refrain">
+    <header>
+      <h2>"The refrain"</h2>
+      <button class="ghost" on.click={game.recite()}><Icon name={icons.play}/>"Recite it"</button>
+    </header>
+    <Verses verses={game.verses} couplet={game.couplet} reading={recital.reading}/>
+  </section>
 }

@@ -34,7 +34,12 @@ pub view Field() {
         } else if not game.tale.is_won() and not game.tale.attempts.is_empty() {
           <button disabled={game.pull.running} on.click={game.show_hint()}>"Hint"</button>
         }
-        <button class="primary pull" on.click={game.pull()}>"Pull!"</button>
+        <button
+          class="primary pull"
+          on.click={if game.tale.is_won() { game.open_book() } else { game.pull() }}
+        >
+          if game.tale.is_won() { "To supper!" } else { "Pull!" }
+        </button>
       </div>
     </div>
   </section>

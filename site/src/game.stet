@@ -19,12 +19,14 @@ live store = storage.slot("turnip", fresh(1, :enormous, Names {}), on.outside_ch
 
 // Something for the storyteller to say about the latest move, until the next one.
 var remark: Text? = none
+var wants_book = false
 
 pub live tale = @store.value.tale
 pub live names = @store.value.names
 pub live size = @store.value.size
 pub live verses = refrain(@tale.family, @tale.line, @names)
 pub live couplet = ending(@tale.outcome())
+pub live is_book_open = @wants_book and @tale.is_won()
 pub live telling = @remark else narration.tell(@tale, @names, @size)
 
 fn fresh(family_number: FamilyNumber, turnip: TurnipSize, called: Names) -> Saved {
@@ -36,14 +38,20 @@ fn fresh(family_number: FamilyNumber, turnip: TurnipSize, called: Names) -> Save
   }
 }
 
-// Drops whatever was being said about the line as it used to be.
+// Drops whatever was being said or shown about the line as it used to be.
 fn move_on() {
   @remark = none
+  @wants_book = false
   recital.stop()
 }
 
 pub fn recite() {
   recital.begin(@verses.map(verse => verse.text()) + ["{@couplet.0} {@couplet.1}"])
+}
+
+pub fn open_book() {
+  move_on()
+  @wants_book = true
 }
 
 pub fn show_hint() {

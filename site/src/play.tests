@@ -25,3 +25,15 @@ pub fn recruit(tab: BrowserTab, name: Str, favor: Str) {
   tab.click("Ask {name}")
   tab.click("Give {name} {favor}")
 }
+
+// Wins the small tale in four pulls: two alone, a tumble, and the one that works.
+pub fn win(tab: BrowserTab) {
+  pull(tab)
+  pull(tab)
+  recruit(tab, "Granny Dot", "the sticky bun")
+  recruit(tab, "the goat", "a sorry from Cousin Fig")
+  pull(tab)
+  recruit(tab, "Cousin Fig", "the kite")
+  recruit(tab, "the mouse", "the cheese")
+  pull(tab)
+}

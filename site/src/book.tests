@@ -1,0 +1,31 @@
+import test_tabs { css }
+import ./play { open_small_tale, teller, win }
+
+with test_tabs
+
+test "once the turnip is up, the line can't be changed" {
+  tab = open_small_tale()
+  win(tab)
+  expect teller(tab) == "All 6 of them pulled together, and up came the turnip!"
+  expect tab.is_disabled("Give Granny Dot the paper crown")
+  expect not tab.is_visible("Pull!") and tab.count(css(".moves, .sortable-handle")) == 0
+}
+
+test "supper seats everyone with their own favor, and the cow who was never asked" {
+  tab = open_small_tale()
+  win(tab)
+  tab.click("To supper!")
+  expect tab.texts(css(".feast text"))
+    == ["The mouse", "Cousin Fig", "The goat", "Granny Dot", "Pip", "Mama", "The cow"]
+  expect tab.count(css(".feast .figure")) == 7 and tab.count(css(".feast .prop")) == 4
+  expect tab.attribute(css(".feast [data-who=fig] .prop"), "data-favor") == "kite"
+  expect tab.texts(css(".guests li")) == [
+    "The mouse nibbled the cheese, and felt very strong indeed.",
+    "Cousin Fig flew the kite without leaving the table.",
+    "The goat forgave Cousin Fig, and passed the butter.",
+    "Granny Dot ate the sticky bun, cherry first.",
+    "Pip saved one seed for next year.",
+    "Mama ladled out seconds, and thirds.",
+    "The cow missed the last pull, but was welcome all the same.",
+  ]
+}
