@@ -29,3 +29,33 @@ test "supper seats everyone with their own favor, and the cow who was never aske
     "The cow missed the last pull, but was welcome all the same.",
   ]
 }
+
+test "the book keeps each pull as it was then, and leaves out a repeat" {
+  tab = open_small_tale()
+  win(tab)
+  tab.click("To supper!")
+  tab.press("right")
+  expect tab.is_visible("Page 5 of 5")
+  tab.click("Read from the start")
+  expect tab.texts(css(".open h2")) == ["Pip and the Big Turnip"]
+  tab.click("Turn the page")
+  expect tab.texts(css(".open .verses b")) == ["Pip", "Mama"]
+  tab.press("right")
+  expect tab.texts(css(".open .verses b")) == ["the goat", "Granny Dot", "Pip", "Mama"]
+  expect tab.attribute(css(".open [data-pose=sulking]"), "data-who") == "goat"
+  expect tab.texts(css(".open .caption")) == ["The goat let go, and the line fell in a heap."]
+  tab.click("Turn the page")
+  expect tab.has_text(css(".open .couplet"), "The turnip came free!")
+  tab.click("Garden")
+  expect tab.is_visible("To supper!")
+}
+
+test "turning a page stops the reading of the last one" {
+  tab = open_small_tale()
+  win(tab)
+  tab.click("To supper!")
+  tab.click("Read this page")
+  expect tab.texts(css(".reciting b")) == ["The mouse"]
+  tab.click("Previous page")
+  expect tab.count(css(".reciting")) == 0
+}

@@ -8,7 +8,7 @@ import ./hints { next_hint }
 import ./names { Names }
 import ./narration
 import ./recital
-import ./refrain { ending, refrain }
+import ./refrain { ending, recitation, refrain }
 import ./tale { Tale }
 
 data Saved is Json { number: FamilyNumber, size: TurnipSize, names: Names, tale: Tale }
@@ -46,13 +46,15 @@ fn move_on() {
 }
 
 pub fn recite() {
-  recital.begin(@verses.map(verse => verse.text()) + ["{@couplet.0} {@couplet.1}"])
+  recital.begin(recitation(@tale.family, @tale.line, @names, @tale.outcome()))
 }
 
 pub fn open_book() {
   move_on()
   @wants_book = true
 }
+
+pub fn close_book() { move_on() }
 
 pub fn show_hint() {
   move_on()

@@ -64,6 +64,12 @@ pub fn ending(outcome: Outcome?) -> (Text, Text) {
   ("holding on to the turnip. A-one, two, three!", last)
 }
 
+// The whole refrain, as the passages that are read out.
+pub fn recitation(family: Family, line: Line, names: Names, outcome: Outcome?) -> List<Text> {
+  (heave, last) = ending(outcome)
+  refrain(family, line, names).map(verse => verse.text()) + ["{heave} {last}"]
+}
+
 fn gardener_rhyme(who: Who) -> Text {
   if who == :parent {
     "had planted a seed that was ever so wee"

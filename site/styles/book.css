@@ -18,7 +18,8 @@
   width: 100%;
 }
 
-.leaf .guests {
+.leaf .guests,
+.leaf .verses {
   columns: 21rem 2;
   margin: 0;
   padding: 16px clamp(12px, 3vw, 36px) 0;
@@ -30,7 +31,7 @@
 .leaf li { break-inside: avoid; }
 .guests b { color: var(--turnip); }
 
-.leaf .moral,
+.leaf .caption,
 .leaf h2 {
   margin: 10px 20px 0;
   font-style: italic;
@@ -39,5 +40,90 @@
   text-wrap: balance;
 }
 
-.moral { font-size: 1.2rem; }
+.caption { font-size: 1.2rem; }
 .leaf h2 { font-size: 1.6rem; }
+
+.caption.reciting,
+.guests .reciting {
+  border-radius: 6px;
+  background: #fde9a9;
+}
+
+.leaf .scene { aspect-ratio: 3; }
+
+.book .actions {
+  flex-wrap: wrap;
+  justify-content: center;
+  margin-bottom: 10px;
+}
+
+.book nav {
+  display: flex;
+  align-items: center;
+  gap: 12px;
+}
+
+.book nav .primary {
+  width: 10rem;
+  min-height: 38px;
+  border-radius: 20px;
+}
+
+.cover {
+  display: grid;
+  justify-items: center;
+  gap: 14px;
+  margin-bottom: 18px;
+  padding: 14px 10px 24px;
+  border-left: 22px solid var(--turnip);
+  background: #4b8a7c;
+}
+
+.leaf .cover h2 {
+  color: var(--page);
+  font-size: clamp(1.7rem, 5vw, 3.2rem);
+}
+
+.cover-picture { width: min(100%, 620px); }
+
+.faces {
+  display: flex;
+  flex-wrap: wrap;
+  justify-content: center;
+  gap: 8px;
+}
+
+.faces .portrait { width: clamp(52px, 8vw, 78px); }
+
+@media (min-width: 740px) {
+  .book nav { margin-left: auto; }
+}
+
+@media screen {
+  .leaf:not(.open) { display: none; }
+
+  .leaf.open {
+    transform-origin: left;
+    animation: turn-page 0.35s ease-out;
+  }
+}
+
+@keyframes turn-page { from { transform: perspective(2400px) rotateY(24deg); opacity: 0.3; } }
+
+@media print {
+  html,
+  body,
+  body .sheet { background: none; }
+
+  .sheet .masthead,
+  .sheet .actions { display: none; }
+
+  .leaf {
+    break-inside: avoid;
+    box-shadow: none;
+    print-color-adjust: exact;
+  }
+
+  .leaf + .leaf { break-before: page; }
+  .leaf * { animation: none !important; }
+}
