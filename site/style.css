@@ -4,6 +4,7 @@
 @import "./styles/cards.css";
 @import "./styles/verses.css";
 @import "./styles/book.css";
+@import "./styles/new_tale.css";
 
 @palette { color: #8e3b76; gray: warm }
 

@@ -5,6 +5,7 @@ import ./book { Book }
 import ./cards { Cards }
 import ./field { Field }
 import ./game
+import ./new_tale { NewTale }
 import ./recital
 import ./verses { Verses }
 import ./voice { BrowserVoice, Voice }
@@ -14,10 +15,13 @@ with Voice = BrowserVoice {}
 const config = site.Config { base: "./" }
 
 view Page() {
+  var is_choosing = false
+
   <div class="light sheet">
     <header class="masthead">
       <h1>"Everyone Pull the " <em>"Turnip"</em></h1>
       <VoiceButton/>
+      <button on.click={@is_choosing = true}>"New tale"</button>
     </header>
     <main>
       if game.is_book_open {
@@ -30,6 +34,7 @@ view Page() {
         </div>
       }
     </main>
+    if @is_choosing { <NewTale on.close={@is_choosing = false}/> }
     <tooltips.Tooltips/>
   </div>
 }

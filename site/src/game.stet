@@ -15,7 +15,7 @@ data Saved is Json { number: FamilyNumber, size: TurnipSize, names: Names, tale:
 
 const heave_time = 1500ms
 
-live store = storage.slot("turnip", fresh(1, :enormous, Names {}), on.outside_change: move_on())
+live store = storage.slot("turnip", fresh(1, :enormous, Names {}), on.outside_change: interrupt())
 
 // Something for the storyteller to say about the latest move, until the next one.
 var remark: Text? = none
@@ -23,6 +23,7 @@ var wants_book = false
 
 pub live tale = @store.value.tale
 pub live names = @store.value.names
+pub live number = @store.value.number
 pub live size = @store.value.size
 pub live verses = refrain(@tale.family, @tale.line, @names)
 pub live couplet = ending(@tale.outcome())
@@ -36,6 +37,22 @@ fn fresh(family_number: FamilyNumber, turnip: TurnipSize, called: Names) -> Save
     names: called,
     tale: Tale(make_family(family_number, turnip)),
   }
+}
+
+pub fn begin(family_number: FamilyNumber, turnip: TurnipSize, called: Names) {
+  interrupt()
+  @store.set(fresh(family_number, turnip, called))
+}
+
+pub fn rename(called: Names) {
+  move_on()
+  @store.change(it => it.names = called)
+}
+
+// The tale has been replaced, here or in another tab, so a pull that's under way is called off.
+fn interrupt() {
+  pull.stop()
+  move_on()
 }
 
 // Drops whatever was being said or shown about the line as it used to be.

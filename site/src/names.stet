@@ -1,10 +1,22 @@
 // What everyone is called. Readers may lend their own names to the parent and the child.
 import json { Json }
+import unicode
 import ./cast { Who }
+
+// This is as many letters as fit on a place card.
+pub const longest_name = 12
 
 pub data Names { parent: Text = Who.parent.title, child: Text = Who.child.title }
 
 pub Names is Json
+
+// Returns none if a name is blank or is shared, since the refrain would then seem to skip or repeat
+// someone.
+pub fn Names.typed(parent: Str, child: Str) -> Names? {
+  names = Names { parent: unicode.trim(parent), child: unicode.trim(child) }
+  keys = Set.of(Who.all.map(who => unicode.lower(names.of(who))))
+  if keys.size == Who.all.size and not keys.has("") { names } else { none }
+}
 
 pub fn Names.of(self, who: Who) -> Text {
   match who {

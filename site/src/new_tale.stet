@@ -1,0 +1,76 @@
+// The form that starts another tale, or puts the readers' names in this one.
+import widgets/dialog { Dialog }
+import ./art/garden { Turnip }
+import ./game
+import ./generate { FamilyNumber, TurnipSize, last_family_number }
+import ./names { Names, capitalized, longest_name }
+
+pub view NewTale(on.close) {
+  var parent = game.names.parent
+  var child = game.names.child
+  var size = game.size
+  var number = FamilyNumber.of(Random.below(last_family_number) + 1)
+
+  live chosen = Names.typed(@parent, @child)
+
+  fn begin() {
+    game.begin(@number else return, @size, @chosen else return)
+    on.close()
+  }
+
+  fn rename() {
+    game.rename(@chosen else return)
+    on.close()
+  }
+
+  <Dialog class="new-tale" aria-label="A new tale" on.close={on.close()}>
+    <form on.submit={begin()}>
+      <h2>"A new tale"</h2>
+      <div class="readers">
+        <label>"The grown-up" <input maxlength={longest_name} value={edit @parent}/></label>
+        <label>"The child" <input maxlength={longest_name} value={edit @child}/></label>
+      </div>
+      if @chosen is none {
+        <p class="danger" role="alert">"Each needs a name that nobody else in the story has."</p>
+      }
+      <fieldset class="sizes">
+        <legend>"How large is the turnip?"</legend>
+        for i, choice in TurnipSize.all key choice {
+          <label>
+            <svg class="drawing" viewBox="-150 -230 300 350" width={44 + 16 * i} aria-hidden="true">
+              <Turnip is_held={false}/>
+            </svg>
+            <b>{capitalized(choice.name)}</b>
+            <small>"{choice.relatives + choice.animals + 1} to ask"</small>
+            <input
+              type="radio"
+              name="size"
+              aria-label={capitalized(choice.name)}
+              checked={@size == choice}
+              on.change={@size = choice}
+            />
+          </label>
+        }
+      </fieldset>
+      <label>
+        "Family number"
+        <input aria-label="Family number" inputmode="numeric" required value={edit @number}/>
+        <small>
+          "The same number and size always bring the same family. "
+          "A new tale replaces this one, with family {game.number}, and its book."
+        </small>
+      </label>
+      <footer>
+        <button type="button" class="ghost" on.click={on.close()}>"Cancel"</button>
+        <button
+          type="button"
+          disabled={@chosen is none or @chosen == game.names}
+          on.click={rename()}
+        >
+          "Only change the names"
+        </button>
+        <button class="primary" disabled={@chosen is none or @number is none}>"Begin"</button>
+      </footer>
+    </form>
+  </Dialog>
+}

@@ -1,0 +1,58 @@
+import test_tabs { css, role, wait }
+import ./play { open_small_tale, pull, recruit, teller, win }
+
+with test_tabs
+
+test "a new tale has the names, the size and the family that were chosen" {
+  tab = open_small_tale()
+  win(tab)
+  tab.click("To supper!")
+  tab.click("New tale")
+  tab.type("The grown-up", " Papa ")
+  tab.type("The child", "Zoë")
+  tab.click("Gigantic")
+  tab.type("Family number", "42")
+  tab.click("Begin")
+  expect teller(tab)
+    == "Papa and Zoë grew a turnip for supper. It grew and it grew, until it was gigantic. Give it a pull!"
+  expect tab.is_visible("9 more to come. Pull to bring them out!")
+  expect tab.texts(css(".verses b")) == ["Zoë", "Papa"]
+  tab.click("New tale")
+  expect tab.has_text(role(:dialog), "with family 42,")
+}
+
+test "names can change without losing the line, but not to a blank or to someone else's" {
+  tab = open_small_tale()
+  pull(tab)
+  recruit(tab, "Cousin Fig", "the kite")
+  tab.click("New tale")
+  for refused in ["  ", "mama", "The Goat"] {
+    tab.type("The child", refused)
+    expect tab.is_disabled("Begin") and tab.is_disabled("Only change the names")
+  }
+
+  tab.type("The child", "Ada")
+  tab.click("Only change the names")
+  expect tab.texts(css(".verses b")) == ["Cousin Fig", "Ada", "Mama"]
+}
+
+test "a form that's wrong and then abandoned changes nothing" {
+  tab = open_small_tale()
+  pull(tab)
+  before = tab.stored(:local, "turnip")
+  tab.click("New tale")
+  tab.type("The child", "Ada")
+  tab.type("Family number", each("", "0", "10000", "turnip"))
+  expect tab.is_disabled("Begin")
+  tab.press("escape")
+  expect tab.stored(:local, "turnip") == before
+}
+
+test "a pull that's under way doesn't carry over into a new tale" {
+  tab = open_small_tale()
+  tab.click("Pull!")
+  tab.click("New tale")
+  tab.click("Begin")
+  wait(3s)
+  expect teller(tab).ends_with("Give it a pull!")
+}

@@ -1,0 +1,35 @@
+.new-tale {
+  border: 2px solid var(--ink);
+  background: var(--page);
+  color: var(--ink);
+}
+
+.new-tale h2 {
+  font-size: 1.6rem;
+  font-style: italic;
+}
+
+.readers,
+.sizes {
+  display: grid;
+  grid-auto-columns: minmax(0, 1fr);
+  grid-auto-flow: column;
+  gap: 10px;
+}
+
+.sizes label {
+  display: flex;
+  flex-direction: column;
+  align-items: center;
+  justify-content: end;
+  gap: 2px;
+  padding: 8px 2px;
+  border: 2px solid var(--rule);
+  border-radius: 14px;
+  cursor: pointer;
+}
+
+.sizes label:has(:checked) {
+  border-color: var(--turnip);
+  background: #fbeef7;
+}
