@@ -20,7 +20,15 @@ pub fn seats(family: Family, line: Line) -> List<Seat> {
   claim every seat in result { seat.favor == line.favor_of(seat.who) }
 
   var guests = line.everyone().reversed()
-  for who in family.helpers {
+  for at, who in family.helpers {
+    invariant every other: Who {
+      guests.has(other) == (line.everyone().has(other) or family.helpers[..at].has(other))
+    }
+
+    invariant every i, a in guests {
+      every j, b in guests { i == j or a != b }
+    }
+
     if not guests.has(who) { guests.push(who) }
   }
 
