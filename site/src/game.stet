@@ -15,7 +15,11 @@ data Saved is Json { number: FamilyNumber, size: TurnipSize, names: Names, tale:
 
 const heave_time = 1500ms
 
-live store = storage.slot("turnip", fresh(1, :enormous, Names {}), on.outside_change: interrupt())
+// A first visit meets this family, in which Granny won't hold a cousin's coat.
+const first_family = 529
+
+live store =
+  storage.slot("turnip", fresh(first_family, :enormous, Names {}), on.outside_change: interrupt())
 
 // Something for the storyteller to say about the latest move, until the next one.
 var remark: Text? = none

@@ -82,12 +82,20 @@ fn choose_answer(edit rng: Rng, crowd: [Helper], size: TurnipSize) -> Line {
 // Everyone but the mouse has two prices. The extra ones are treats that the answer needs for
 // someone else, so there aren't enough to go round.
 fn choose_other_offers(edit rng: Rng, crowd: [Helper], answer: Line) -> List<Bargain> {
-  crowd.flat_map(who => {
-    wanted =
+  var offers = List<Bargain>()
+  for who in crowd {
+    var coveted =
       answer.bargains.filter(it => it.who != who and it.who != :mouse and it.favor is :treat(_))
-    rng.sample(wanted, if answer.has(who) { 1 } else { 2 })
-      .map(it => Bargain { who, favor: it.favor })
-  })
+
+    // The least wanted go first, so that the whole family isn't after the same bun.
+    rng.shuffle(edit coveted)
+    coveted.sort_by(it => offers.count(offer => offer.favor == it.favor))
+    for bargain in coveted.first_items(if answer.has(who) { 1 } else { 2 }) {
+      offers.push(Bargain { who, favor: bargain.favor })
+    }
+  }
+
+  offers
 }
 
 fn choose_demands(
