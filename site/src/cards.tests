@@ -56,6 +56,7 @@ test "a helper with the wrong neighbor lets go, and holds on once they're moved"
   recruit(tab, "Granny Dot", "the sticky bun")
   expect tab.texts(css(".broken q")) == ["I won’t hold Cousin Fig. Ugh, a jammy coat!"]
   expect tab.attribute(css("[data-pose=sulking]"), "data-who") == "granny"
+  expect teller(tab) == "Granny Dot grumbles, “I won’t hold Cousin Fig. Ugh, a jammy coat!”"
   pull(tab)
   expect teller(tab)
     == "Granny Dot let go, and the line fell in a heap. The noise brought out the cow and the mouse."

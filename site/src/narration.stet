@@ -5,7 +5,7 @@ import ./favors { Bargain }
 import ./generate { TurnipSize }
 import ./line { Line }
 import ./names { Names, capitalized }
-import ./speech { favor_name }
+import ./speech { favor_name, stated }
 import ./tale { Tale }
 
 pub fn tell(tale: Tale, names: Names, size: TurnipSize) -> Text {
@@ -34,11 +34,13 @@ pub fn walkout(rival: Who, bargain: Bargain, names: Names) -> Text {
 }
 
 fn prospects(tale: Tale, names: Names) -> Text {
-  match tale.family.pull(tale.line) {
-    :tumbled => "Uh-oh. {capitalized(names.listed(tale.family.sulkers(tale.line)))} won’t hold on like this. Try other places, or other favors."
-    :pulled_up => "Nobody is grumbling, and the turnip looks nervous. Pull!"
-    :stuck if tale.present() != tale.family.helpers =>
-      "Everyone in the line is holding on. Each pull brings out more of the family."
-    :stuck => "Everyone in the line is holding on, but it isn’t strong enough yet."
+  if tale.family.demands.first_where(it => it.is_broken(tale.line)) is some(demand) {
+    "{names.heading(demand.who)} grumbles, “{stated(demand.condition, names)}”"
+  } else if tale.family.pull(tale.line) == :pulled_up {
+    "Nobody is grumbling, and the turnip looks nervous. Pull!"
+  } else if tale.present() != tale.family.helpers {
+    "Everyone in the line is holding on. Each pull brings out more of the family."
+  } else {
+    "Everyone in the line is holding on, but it isn’t strong enough yet."
   }
 }
