@@ -62,7 +62,11 @@ pub view Book() {
 
 view Pager(position: Int, count: Int, on.turn: Int) {
   <nav aria-label="Pages">
-    <button aria-label="Previous page" disabled={position == 0} on.click={on.turn(position - 1)}>
+    <button
+      aria-label="Previous page"
+      aria-disabled={position == 0}
+      on.click={on.turn(position - 1)}
+    >
       <Icon name={icons.arrow_left}/>
     </button>
     <span>"Page {position + 1} of {count}"</span>

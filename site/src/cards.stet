@@ -59,7 +59,6 @@ view Card(who: Who) {
 
   <article
     class="helper"
-    id="card-{who.name}"
     tabindex="-1"
     aria-label={@name}
     class.joined={@is_in_line}

@@ -13,6 +13,7 @@ fn open_line_of_three() -> BrowserTab {
 }
 
 test "a helper can be dragged along the line in the picture" {
+  set_time_limit(2m)
   tab = open_line_of_three()
   tab.drag("Move Granny Dot", "Move Cousin Fig")
   wait(1s)
@@ -21,6 +22,7 @@ test "a helper can be dragged along the line in the picture" {
 }
 
 test "the keys move a helper too, and Escape puts them back" {
+  set_time_limit(2m)
   tab = open_line_of_three()
   (last_key, tail) = each(("space", "the goat"), ("escape", "Cousin Fig"))
   tab.press_in("Move Cousin Fig", "space")

@@ -26,7 +26,9 @@ pub view NewTale(on.close) {
   <Dialog class="new-tale" aria-label="A new tale" on.close={on.close()}>
     <form on.submit={begin()}>
       <h2>"A new tale"</h2>
-      <div class="readers">
+
+      // Someone who only came to change a name shouldn't lose their tale by pressing Enter.
+      <div class="readers" on.keydown.enter={event.prevent_default()}>
         <label>"The grown-up" <input maxlength={longest_name} value={edit @parent}/></label>
         <label>"The child" <input maxlength={longest_name} value={edit @child}/></label>
       </div>
@@ -57,7 +59,7 @@ pub view NewTale(on.close) {
         <input aria-label="Family number" inputmode="numeric" required value={edit @number}/>
         <small>
           "The same number and size always bring the same family. "
-          "A new tale replaces this one, with family {game.number}, and its book."
+          "Beginning replaces your tale of family {game.number}, and its book."
         </small>
       </label>
       <footer>

@@ -18,7 +18,7 @@ test "a new tale has the names, the size and the family that were chosen" {
   expect tab.is_visible("9 more to come. Pull to bring them out!")
   expect tab.texts(css(".verses b")) == ["Zoë", "Papa"]
   tab.click("New tale")
-  expect tab.has_text(role(:dialog), "with family 42,")
+  expect tab.has_text(role(:dialog), "of family 42,")
 }
 
 test "names can change without losing the line, but not to a blank or to someone else's" {
@@ -32,6 +32,7 @@ test "names can change without losing the line, but not to a blank or to someone
   }
 
   tab.type("The child", "Ada")
+  tab.press("enter")
   tab.click("Only change the names")
   expect tab.texts(css(".verses b")) == ["Cousin Fig", "Ada", "Mama"]
 }

@@ -99,6 +99,13 @@
   .book nav { margin-left: auto; }
 }
 
+@media (max-width: 480px) {
+  .book .actions > button {
+    padding-inline: 10px;
+    font-size: 0.85rem;
+  }
+}
+
 @media screen {
   .leaf:not(.open) { display: none; }
 

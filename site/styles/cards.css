@@ -25,6 +25,7 @@
   border-radius: 14px;
   line-height: 1.35;
   text-align: center;
+  text-wrap: balance;
 }
 
 .how-to-play .portrait { width: 96px; }

@@ -98,8 +98,8 @@
   display: block;
   width: min-content;
   min-width: 76%;
-  max-width: 96%;
-  margin: calc(15 * var(--unit)) auto 0;
+  margin: calc(15 * var(--unit)) 0 0 50%;
+  translate: -50%;
   padding: 0.15em 0.1em;
   border-radius: 0.4em;
   color: var(--page);
@@ -107,7 +107,6 @@
   font-weight: 700;
   line-height: 1;
   text-align: center;
-  overflow-wrap: break-word;
 }
 
 .tag.cross { background: var(--temper); }
