@@ -1,5 +1,5 @@
 import test_tabs { css, open_tab, wait }
-import ./play { open_small_tale, pull, teller }
+import ./play { open_small_tale, pull, recruit, teller, win }
 
 with test_tabs
 
@@ -29,4 +29,59 @@ test "pressing twice makes one pull" {
   tab.double_click("Pull!")
   wait(2m)
   expect teller(tab).ends_with("Granny Dot, the goat and Cousin Fig.")
+}
+
+test "a helper who joins in the middle of a heave is counted in that pull" {
+  tab = open_small_tale()
+  pull(tab)
+  tab.click("Pull!")
+  recruit(tab, "Granny Dot", "the sticky bun")
+  wait(1m)
+  expect teller(tab).starts_with("They pulled with a strength of 7, but needed 6 more.")
+}
+
+test "two tabs share one tale, and pulling in both at once makes one pull" {
+  first = open_small_tale()
+  second = open_tab("/")
+  first.click("Pull!")
+  wait(200ms)
+  second.click("Pull!")
+  wait(2s)
+  expect second.count(css(".helper")) == 3 and first.is_visible("Skip")
+  recruit(second, "Granny Dot", "the sticky bun")
+  expect not first.is_visible("Skip")
+  recruit(first, "Cousin Fig", "the kite")
+  expect second.texts(css(".verses b")) == ["Cousin Fig", "Granny Dot", "Pip", "Mama"]
+}
+
+test "a saved tale that can't be won is set aside for a fresh one" {
+  tab = open_small_tale()
+  saved = tab.stored(:local, "turnip") else panic("nothing was saved")
+  tab.store(:local, "turnip", saved.replace(`"weight":13`, `"weight":99`))
+  tab.reload()
+  expect tab.texts(css(".gauge")) == ["Strength 4 of 21"]
+}
+
+test "the garden and the book fit a phone" {
+  set_time_limit(2m)
+  tab = open_small_tale()
+  tab.resize(360, 740)
+  win(tab)
+  expect not tab.overflows_horizontally(css("html"))
+  tab.click("To supper!")
+  wait(1s)
+  expect not tab.overflows_horizontally(css("html"))
+}
+
+test "a toddler can't break it" {
+  set_time_limit(3m)
+  tab = open_small_tale()
+  if each(true, false) {
+    pull(tab)
+  } else {
+    win(tab)
+    tab.click("To supper!")
+  }
+
+  tab.run_random_steps(60)
 }
