@@ -80,7 +80,7 @@ h1 em {
 
 .spread {
   display: grid;
-  grid-template-columns: minmax(0, 1fr) minmax(0, 27rem);
+  grid-template-columns: minmax(0, 1fr) minmax(0, 34%);
   align-items: start;
   gap: 24px;
   margin-top: 14px;

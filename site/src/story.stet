@@ -9,7 +9,7 @@ import ./tale { Tale }
 pub type Leaf = cover | attempt(Size) | supper
 
 pub const closing =
-  "So they all had their supper, as snug as could be, and for one whole evening did not disagree."
+  "So they all had their supper, as snug as could be,\nand for one whole evening did not disagree."
 
 // Each pull gets a page, unless it only repeats the one before.
 pub fn leaves(tale: Tale) -> List<Leaf> {

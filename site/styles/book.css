@@ -40,7 +40,11 @@
   text-wrap: balance;
 }
 
-.caption { font-size: 1.2rem; }
+.caption {
+  font-size: 1.2rem;
+  white-space: pre-line;
+}
+
 .leaf h2 { font-size: 1.6rem; }
 
 .caption.reciting,
