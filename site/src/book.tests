@@ -42,10 +42,13 @@ test "the book keeps each pull as it was then, and leaves out a repeat" {
   expect tab.texts(css(".open .verses b")) == ["Pip", "Mama"]
   tab.press("right")
   expect tab.texts(css(".open .verses b")) == ["the goat", "Granny Dot", "Pip", "Mama"]
+  expect tab.texts(css(".open .tag")) == ["The goat", "Granny Dot", "Pip", "Mama"]
+  expect tab.attribute(css(".open .stage"), "data-phase") == "tumbled"
   expect tab.attribute(css(".open [data-pose=sulking]"), "data-who") == "goat"
   expect tab.texts(css(".open .caption")) == ["The goat let go, and the line fell in a heap."]
   tab.click("Turn the page")
   expect tab.has_text(css(".open .couplet"), "The turnip came free!")
+  expect tab.attribute(css(".open .stage"), "data-phase") == "pulled_up"
   tab.click("Garden")
   expect tab.is_visible("To supper!")
 }

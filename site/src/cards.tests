@@ -42,6 +42,7 @@ test "a helper whose favor is given away walks off, and the storyteller says so"
   recruit(tab, "Granny Dot", "the sticky bun")
   tab.click("Ask the goat")
   expect tab.texts(css(".offers small")) == ["Granny Dot has it"]
+  expect tab.texts(css(".offers [aria-pressed=true]")) == ["the sticky bun"]
   tab.double_click("Give the goat the sticky bun")
   expect tab.texts(css(".tag")) == ["The goat", "Pip", "Mama"]
   expect teller(tab) == "The goat got the sticky bun, so Granny Dot let go and stomped off."

@@ -1,5 +1,5 @@
 import test_tabs { css, wait }
-import ./play { open_small_tale, pull, recruit, teller }
+import ./play { open_small_tale, pull, recruit, teller, win }
 
 type Listener { is_stuck: Bool = false }
 
@@ -47,4 +47,16 @@ test "a change to the line cuts short a recital of the old one"
   expect tab.count(css(".reciting")) == 0 and Voice.hush.calls.size == hushes + 1
   wait(1m)
   expect Voice.say.calls.size == 1
+}
+
+test "with the voice on, the book reads each page as it's turned"
+    with test_tabs, Voice = Listener {} {
+  tab = open_small_tale()
+  win(tab)
+  tab.click("To supper!")
+  tab.click("Voice")
+  tab.click("Read from the start")
+  wait(1m)
+  expect Voice.say.calls.size == 1
+  expect Voice.say.calls[0].args.text == tab.texts(css(".open .caption"))[0]
 }
