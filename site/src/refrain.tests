@@ -45,3 +45,21 @@ test "no two favors sound alike, and no two people's grudges do" {
   ])
   expect Set.of(conditions.filter_map(grudge)).size == conditions.size
 }
+
+test grudge {
+  :wont_hold(:cat)         => "wouldn’t hold a sneezy tail"
+  :wont_be_held_by(:cat)   => "wouldn’t be grabbed by scratchy claws"
+  :apart_from(:cat)        => "was cross about the spilled cream"
+  :next_to(:cat)           => "had to be near a warm purr"
+  :last                    => "was too ticklish to hold"
+  :not_last                => "wouldn’t go last"
+  :jealous_of(:cat, :kite) => "kept an eye on the kite"
+  :sorry_must_help(:cat)   => none
+}
+
+test "the last line says how the pull went" {
+  expect ending(none).1 == "Will it come? Give a pull, and we’ll see…"
+  expect ending(:stuck).1 == "But the turnip, the turnip, it would not come free."
+  expect ending(:tumbled).1 == "Then someone let go. Down they went! Dearie me!"
+  expect ending(:pulled_up).1 == "And POP! went the turnip. The turnip came free!"
+}

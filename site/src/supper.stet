@@ -4,6 +4,7 @@ import ./family { Family }
 import ./favors { Favor, Treat }
 import ./line { Line }
 import ./names { Names }
+import ./words { tells_of }
 
 pub data Seat { key who: Who, favor: Favor? }
 
@@ -59,3 +60,5 @@ table enjoyment(treat: Treat) -> Str {
   :umbrella => "put up the umbrella, in case of splashes."
   :cheese   => "nibbled the cheese, and felt very strong indeed."
 }
+
+claim every treat: Treat { tells_of(enjoyment(treat), treat) }

@@ -58,3 +58,11 @@ pub table treat_rhyme(treat: Treat) -> Str {
   :umbrella => "was lent the umbrella, and twirled it with glee"
   :cheese   => "was paid with a cheese just the size of a pea"
 }
+
+// Whether the words mention this treat, and no other.
+pub spec fn tells_of(words: Str, treat: Treat) -> Bool {
+  every other: Treat { words.contains(other.name) == (other == treat) }
+}
+
+claim every treat: Treat { tells_of(treat_name(treat), treat) }
+claim every treat: Treat { tells_of(treat_rhyme(treat), treat) }
