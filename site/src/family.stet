@@ -69,10 +69,18 @@ pub fn Family.sulkers(self, line: Line) -> List<Who> {
 }
 
 pub fn Family.demands_of(self, who: Who) -> List<Demand> {
+  claim every demand: Demand {
+    result.has(demand) == (demand.who == who and @demands.has(demand))
+  }
+
   @demands.filter(demand => demand.who == who)
 }
 
 pub fn Family.offers_of(self, who: Who) -> List<Bargain> {
+  claim every offer: Bargain {
+    result.has(offer) == (offer.who == who and @offers.has(offer))
+  }
+
   @offers.filter(offer => offer.who == who)
 }
 

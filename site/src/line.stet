@@ -18,23 +18,43 @@ pub fn Line.new() -> Line { Line { bargains: [] } }
 pub fn Line.helpers(self) -> List<Who> { @bargains.map(bargain => bargain.who) }
 
 // Everyone who pulls, starting at the turnip.
-pub fn Line.everyone(self) -> List<Who> { gardeners + @helpers() }
+pub fn Line.everyone(self) -> List<Who> {
+  claim result.size == @bargains.size + 2 and result[0] == :parent and result[1] == :child
+  claim every place, bargain in @bargains { result[place + 2] == bargain.who }
+
+  gardeners + @helpers()
+}
 
 pub fn Line.place_of(self, who: Who) -> Int? { @bargains.find_where(bargain => bargain.who == who) }
 
 pub fn Line.has(self, who: Who) -> Bool { not who.is_helper() or @place_of(who) is not none }
 
-pub fn Line.favor_of(self, who: Who) -> Favor? { @bargains[try @place_of(who)].favor }
+pub fn Line.favor_of(self, who: Who) -> Favor? {
+  claim every bargain in @bargains {
+    if bargain.who == who { result == bargain.favor }
+  }
+
+  claim (result is none) == every bargain in @bargains { bargain.who != who }
+
+  @bargains[try @place_of(who)].favor
+}
 
 pub fn Line.holder_of(self, favor: Favor) -> Who? {
   @bargains.first_where(bargain => bargain.favor == favor)?.who
 }
 
-pub fn Line.strength(self) -> Int { @everyone().sum(who => Int(who.strength)) }
+pub fn Line.strength(self) -> Int {
+  // The parent, the child and each helper count once, and nobody else counts.
+  spec of_helpers = @bargains.sum(bargain => Int(bargain.who.strength))
+  claim result == Who.parent.strength + Who.child.strength + of_helpers
 
-// A newcomer joins at the tail, and a helper who swaps favors stays put. Whoever had been promised
-// the same favor loses it, and leaves.
+  @everyone().sum(who => Int(who.strength))
+}
+
 pub fn Line.strike(edit self, bargain: Bargain) {
+  claim @bargains == after_striking(old @bargains, bargain)
+
+  // No other bargain is lost, unless it was for the same helper or favor, and none is made up.
   claim @bargains.has(bargain)
   claim every other in old @bargains {
     if other.who != bargain.who and other.favor != bargain.favor { @bargains.has(other) }
@@ -50,19 +70,58 @@ pub fn Line.strike(edit self, bargain: Bargain) {
   }
 }
 
+// A newcomer joins at the tail, and a helper who swaps favors stays put. Whoever had been promised
+// the same favor loses it, and leaves. Everyone else keeps their favor and their order.
+pub spec fn after_striking(bargains: [Bargain], struck: Bargain) -> [Bargain] {
+  kept = bargains.filter(it => it.who == struck.who or it.favor != struck.favor)
+  if kept.any(it => it.who == struck.who) {
+    kept.map(it => if it.who == struck.who { struck } else { it })
+  } else {
+    kept + [struck]
+  }
+}
+
+// The other helpers' bargains, in their order.
+pub spec fn all_but(bargains: [Bargain], who: Who) -> [Bargain] {
+  bargains.filter(bargain => bargain.who != who)
+}
+
 pub fn Line.dismiss(edit self, who: Who) {
-  claim @bargains == (old @bargains).filter(bargain => bargain.who != who)
+  claim @bargains == all_but(old @bargains, who)
 
   @bargains.retain(bargain => bargain.who != who)
 }
 
-// Does nothing if the helper isn't in the line, or there's no such place.
+// The helper takes that place, everyone keeps their favor, and the others keep their order. Nothing
+// changes if the helper isn't in the line, or there's no such place.
+pub spec fn is_move(before: [Bargain], after: [Bargain], who: Who, to: Int) -> Bool {
+  if before.any(it => it.who == who) and 0 <= to < before.size {
+    is_permutation(after, before)
+      and after[to].who == who
+      and all_but(after, who) == all_but(before, who)
+  } else {
+    after == before
+  }
+}
+
 pub fn Line.move(edit self, who: Who, to: Int) {
-  claim is_permutation(@bargains, old @bargains)
-  claim if old @place_of(who) is not none and 0 <= to < @bargains.size { @bargains[to].who == who }
+  claim is_move(old @bargains, @bargains, who, to)
 
   from = @place_of(who) else return
   if not (0 <= to < @bargains.size) { return }
   moved = @bargains.remove(from)
+  spec others = @bargains
+  prove old @bargains == others[..from] + [moved] + others[from..]
+  proof ignores_own_place(others, moved, from)
   @bargains.insert(to, moved)
+  prove @bargains == others[..to] + [moved] + others[to..]
+  proof ignores_own_place(others, moved, to)
+}
+
+proof fn ignores_own_place(others: [Bargain], own: Bargain, place: Int) {
+  require 0 <= place <= others.size
+
+  claim all_but(others[..place] + [own] + others[place..], own.who) == all_but(others, own.who)
+
+  prove others == others[..place] + others[place..]
 }

@@ -3,7 +3,7 @@ import json { Json }
 import ./cast { Who }
 import ./family { Family, Outcome, arrived_after }
 import ./favors { Bargain }
-import ./line { Line }
+import ./line { Line, after_striking, all_but, is_move }
 
 pub type Tale {
   pub readonly family: Family,
@@ -14,6 +14,10 @@ pub type Tale {
   // Nobody is in the line unless they were asked, and have a favor that they asked for.
   // allow(slow-guard): a family is no larger than the cast.
   claim every bargain in @line.bargains { @asked.has(bargain.who) and @family.offers.has(bargain) }
+  // No move changes the family. Only asking changes who's been asked, and only a pull adds a page.
+  claim every method { identical(@family, old @family) }
+  claim every method except [ask] { @asked == old @asked }
+  claim every method except [pull] { @attempts == old @attempts }
 
 pub Tale is Json
 
@@ -29,18 +33,32 @@ pub fn Tale.newcomers(self) -> List<Who> {
 
 // How the latest pull went, or none if the line has changed since.
 pub fn Tale.outcome(self) -> Outcome? {
+  claim (result is none) == (@attempts.last() != @line)
+  claim if result is some(outcome) { outcome == @family.pull(@line) }
+
   if @attempts.last() == @line { @family.pull(@line) } else { none }
 }
 
-pub fn Tale.is_won(self) -> Bool { @outcome() == :pulled_up }
+pub fn Tale.is_won(self) -> Bool {
+  claim result == (@attempts.last() == @line and @family.pull(@line) == :pulled_up)
+
+  @outcome() == :pulled_up
+}
 
 pub fn Tale.ask(edit self, who: Who) {
+  spec is_new = old (@present().has(who) and not @asked.has(who))
+  claim if is_new { @asked == old @asked + [who] } else { @asked == old @asked }
+  claim @line == old @line
+
   if @present().has(who) and not @asked.has(who) { @asked.push(who) }
 }
 
 pub fn Tale.strike(edit self, bargain: Bargain) {
   spec is_welcome = old (@asked.has(bargain.who) and @family.offers.has(bargain) and not @is_won())
   claim if is_welcome { @line.bargains.has(bargain) } else { identical(self, old self) }
+  claim if is_welcome {
+    @line.bargains == after_striking(old @line.bargains, bargain)
+  }
 
   if @is_won() or not @asked.has(bargain.who) or not @family.offers.has(bargain) { return }
   @line.strike(bargain)
@@ -48,12 +66,14 @@ pub fn Tale.strike(edit self, bargain: Bargain) {
 
 pub fn Tale.dismiss(edit self, who: Who) {
   claim if old @is_won() { identical(self, old self) }
+  claim if not old @is_won() { @line.bargains == all_but(old @line.bargains, who) }
 
   if not @is_won() { @line.dismiss(who) }
 }
 
 pub fn Tale.move(edit self, who: Who, to: Int) {
   claim if old @is_won() { identical(self, old self) }
+  claim if not old @is_won() { is_move(old @line.bargains, @line.bargains, who, to) }
 
   if not @is_won() { @line.move(who, to) }
 }
@@ -61,6 +81,7 @@ pub fn Tale.move(edit self, who: Who, to: Int) {
 pub fn Tale.pull(edit self) {
   claim @line == old @line
   claim if old @is_won() { identical(self, old self) } else { @attempts == old @attempts + [@line] }
+  claim @attempts.last() == @line
 
   if not @is_won() { @attempts.push(@line) }
 }
