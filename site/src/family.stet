@@ -4,6 +4,7 @@ import ./cast { Who }
 import ./conditions { Demand }
 import ./favors { Bargain }
 import ./line { Line }
+import ./repeats { has_no_repeats, without_repeats }
 
 pub type Outcome = tumbled | stuck | pulled_up
 
@@ -20,11 +21,18 @@ pub type Family {
     @helpers.has(bargain.who) and @offers.has(bargain)
   }
   claim outcome(@demands, @weight, @winning_line) == :pulled_up
+  // Each helper has one card, which lists each of their terms once.
+  claim has_no_repeats(@helpers) and has_no_repeats(@offers) and has_no_repeats(@demands)
+  // The parent and the child have no card, and nobody has terms without one.
+  claim every who in @helpers { who.is_helper() }
+  // allow(slow-guard): a family is no larger than the cast.
+  claim @offers.all(it => @helpers.has(it.who)) and @demands.all(it => @helpers.has(it.who))
 
 pub Family is Json
 
 // Builds a family backward from its answer. The turnip weighs just what that line can pull, and a
-// demand that the line would break is left out.
+// demand that the line would break is left out. So are repeats, and the terms of anyone who never
+// comes.
 pub fn Family.around(
   line: Line,
   arrivals: [Who],
@@ -33,11 +41,11 @@ pub fn Family.around(
 ) -> Family {
   claim result.winning_line == line and result.weight == line.strength()
 
-  latecomers = line.helpers().filter(who => not arrivals.has(who))
+  helpers = without_repeats(arrivals.filter(who => who.is_helper()) + line.helpers())
   Family {
-    helpers: arrivals + latecomers,
-    offers: line.bargains + other_offers,
-    demands: demands.filter(demand => not demand.is_broken(line)),
+    helpers,
+    offers: without_repeats(line.bargains + other_offers.filter(it => helpers.has(it.who))),
+    demands: without_repeats(demands.filter(it => helpers.has(it.who) and not it.is_broken(line))),
     weight: line.strength(),
     winning_line: line,
   }
