@@ -94,5 +94,7 @@ pub fn Family.offers_of(self, who: Who) -> List<Bargain> {
 
 // The noise of the first pull brings out three helpers, and each pull after that brings two more.
 pub fn arrived_after(helpers: [Who], pulls: Size) -> List<Who> {
+  claim result == helpers[..min(helpers.size, if pulls == 0 { 0 } else { 3 + 2 * (pulls - 1) })]
+
   helpers.first_items(if pulls == 0 { 0 } else { 2 * pulls + 1 })
 }

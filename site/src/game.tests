@@ -1,5 +1,8 @@
+import json
 import test_tabs { BrowserTab, css }
-import ./play { open_small_tale }
+import ./line { Line }
+import ./play { open_small_tale, pull, win }
+import ./samples { deal, line_of, small_family, sorry }
 
 with test_tabs
 
@@ -33,4 +36,27 @@ test "a saved family with one more helper, offer or demand still loads" {
   tab = open_small_tale()
   reload_edited(tab, list, list + extra)
   expect tab.texts(css(".gauge")) == ["Strength 4 of 13"]
+}
+
+test "a saved book is set aside just when it has a pull that couldn't have happened" {
+  tumble = line_of([deal(:granny, :bun), sorry(:goat, :fig)])
+  (real, forged, gauge) = each(
+    (tumble, line_of([deal(:granny, :crown)]), "Strength 13 of 13"),
+    (tumble, line_of([deal(:granny, :honey)]), "Strength 4 of 21"),  // She never wanted that.
+    (tumble, line_of([deal(:cow, :kite)]), "Strength 4 of 21"),      // She was never asked.
+    (Line(), line_of([deal(:granny, :bun)]), "Strength 4 of 21"),    // She hadn't come out yet.
+    (tumble, small_family().winning_line, "Strength 4 of 21"),       // The turnip came up twice.
+  )
+  tab = open_small_tale()
+  win(tab)
+  reload_edited(tab, json.encode(real), json.encode(forged))
+  expect tab.texts(css(".gauge")) == [gauge]
+}
+
+test "a saved tale is set aside just when someone was asked before they came out" {
+  (who, gauge) = each((`"fig"`, "Strength 4 of 13"), (`"cow"`, "Strength 4 of 21"))
+  tab = open_small_tale()
+  pull(tab)
+  reload_edited(tab, `"asked":[`, `"asked":[` + who)
+  expect tab.texts(css(".gauge")) == [gauge]
 }

@@ -14,6 +14,25 @@ pub type Tale {
   // Nobody is in the line unless they were asked, and have a favor that they asked for.
   // allow(slow-guard): a family is no larger than the cast.
   claim every bargain in @line.bargains { @asked.has(bargain.who) and @family.offers.has(bargain) }
+  // Only those who have come out have been asked.
+  // allow(slow-guard): a family is no larger than the cast.
+  claim every who in @asked { arrived_after(@family.helpers, @attempts.size).has(who) }
+  // Each pull in the book kept to those rules too, and had only those who had come out by then.
+  // allow(slow-guard): a line is no longer than the cast.
+  claim every earlier_pulls in 0..@attempts.size {
+    every bargain in @attempts[earlier_pulls].bargains {
+      @asked.has(bargain.who)
+        and @family.offers.has(bargain)
+        and arrived_after(@family.helpers, earlier_pulls).has(bargain.who)
+    }
+  }
+  // The turnip comes up only once, and the line that did it goes to supper.
+  // allow(slow-guard): a line is no longer than the cast.
+  claim every i in 0..@attempts.size {
+    if @family.pull(@attempts[i]) == :pulled_up {
+      i == @attempts.size - 1 and @attempts[i] == @line
+    }
+  }
   // No move changes the family. Only asking changes who's been asked, and only a pull adds a page.
   claim every method { identical(@family, old @family) }
   claim every method except [ask] { @asked == old @asked }
