@@ -2,16 +2,8 @@ import random
 import test_tabs
 import ./generate { FamilyNumber, TurnipSize, make_family }
 import ./play { open_small_tale, pull, recruit, teller }
-
-fn follow(edit tale: Tale, hint: Hint) {
-  match hint {
-    :pull | :make_noise => tale.pull()
-    :ask(who) => tale.ask(who)
-    :give(bargain) => tale.strike(bargain)
-    :move(who, to) => tale.move(who, to)
-    :dismiss(who) => tale.dismiss(who)
-  }
-}
+import ./samples { small_family }
+import ./winnable { follow_hint }
 
 test "hints win with any family, from any muddle" (
   number: FamilyNumber,
@@ -27,7 +19,7 @@ test "hints win with any family, from any muddle" (
   }
 
   // That's five pulls, three steps for each of seven helpers, and two to send away.
-  for _ in 0..28 { follow(edit tale, next_hint(tale)) }
+  for _ in 0..28 { follow_hint(edit tale) }
   expect tale.is_won()
 }
 
@@ -47,4 +39,13 @@ test "a hint names the next step, and goes once that's taken" with test_tabs {
     tab.click(button)
     expect not teller(tab).starts_with("A little bird")
   }
+}
+
+test "a hint says when to wait for more hands, to send one away and to pull" {
+  (hint, advice) = each(
+    (Hint.make_noise, "There are more hands to come. Get whoever you can, and pull."),
+    (Hint.dismiss(:cow), "Let the cow sit out."),
+    (Hint.pull, "This line will do it. Pull!"),
+  )
+  expect hint.text(Tale(small_family()), Names {}) == "A little bird whispers, “{advice}”"
 }

@@ -42,7 +42,12 @@ pub Tale is Json
 
 pub fn Tale.new(family: Family) -> Tale { Tale { family } }
 
-pub fn Tale.present(self) -> List<Who> { arrived_after(@family.helpers, @attempts.size) }
+pub fn Tale.present(self) -> List<Who> {
+  // Everyone comes out in the end, however the pulls went.
+  claim if 2 * @attempts.size >= @family.helpers.size { result == @family.helpers }
+
+  arrived_after(@family.helpers, @attempts.size)
+}
 
 // Those whom the latest pull brought out.
 pub fn Tale.newcomers(self) -> List<Who> {
