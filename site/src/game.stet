@@ -19,7 +19,7 @@ const heave_time = 1500ms
 const first_family = 529
 
 live store =
-  storage.slot("turnip", fresh(first_family, :enormous, Names {}), on.outside_change: interrupt())
+  storage.slot("turnip", fresh(first_family, :enormous, Names()), on.outside_change: interrupt())
 
 // Something for the storyteller to say about the latest move, until the next one.
 var remark: Text? = none

@@ -1,7 +1,7 @@
 import json
 import test_tabs { BrowserTab, css }
 import ./line { Line }
-import ./play { open_small_tale, pull, win }
+import ./play { open_small_tale, pull, recruit, win }
 import ./samples { deal, line_of, small_family, sorry }
 
 with test_tabs
@@ -59,4 +59,19 @@ test "a saved tale is set aside just when someone was asked before they came out
   pull(tab)
   reload_edited(tab, `"asked":[`, `"asked":[` + who)
   expect tab.texts(css(".gauge")) == [gauge]
+}
+
+test "saved names that clash give way to the usual ones, and the tale is kept" {
+  (saved, child, parent) = each(
+    (`"parent":"Papa","child":"Ada"`, "Ada", "Papa"),
+    (`"parent":"Mama","child":"Mama"`, "Pip", "Mama"),
+    (`"child":"Mama"`, "Pip", "Mama"),
+    (`"parent":"Granny  Dot","child":"Ada"`, "Pip", "Mama"),
+    (`"parent":"Papa","child":"\u200b"`, "Pip", "Mama"),
+  )
+  tab = open_small_tale()
+  pull(tab)
+  recruit(tab, "Granny Dot", "the sticky bun")
+  reload_edited(tab, `"parent":"Mama","child":"Pip"`, saved)
+  expect tab.texts(css(".verses b")) == ["Granny Dot", child, parent]
 }

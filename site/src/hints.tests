@@ -47,5 +47,5 @@ test "a hint says when to wait for more hands, to send one away and to pull" {
     (Hint.dismiss(:cow), "Let the cow sit out."),
     (Hint.pull, "This line will do it. Pull!"),
   )
-  expect hint.text(Tale(small_family()), Names {}) == "A little bird whispers, “{advice}”"
+  expect hint.text(Tale(small_family()), Names()) == "A little bird whispers, “{advice}”"
 }

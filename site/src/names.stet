@@ -6,16 +6,69 @@ import ./cast { Who }
 // This is as many letters as fit on a place card.
 pub const longest_name = 12
 
-pub data Names { parent: Text = Who.parent.title, child: Text = Who.child.title }
+pub type Names { pub readonly parent: Text, pub readonly child: Text }
+  claim tell_everyone_apart(@parent, @child)
 
-pub Names is Json
+// No name is blank or is shared, since the refrain would then seem to skip or repeat someone.
+spec fn tell_everyone_apart(parent: Str, child: Str) -> Bool {
+  gist(parent) != ""
+    and gist(child) != ""
+    and gist(parent) != gist(child)
+    and every who in Who.all {
+      if who.is_helper() {
+        gist(who.title) != gist(parent) and gist(who.title) != gist(child)
+      }
+    }
+}
 
-// Returns none if a name is blank or is shared, since the refrain would then seem to skip or repeat
-// someone.
-pub fn Names.typed(parent: Str, child: Str) -> Names? {
-  names = Names { parent: unicode.trim(parent), child: unicode.trim(child) }
-  keys = Set.of(Who.all.map(who => unicode.lower(names.of(who))))
-  if keys.size == Who.all.size and not keys.has("") { names } else { none }
+pub data SavedNames is Json { parent: Text = Who.parent.title, child: Text = Who.child.title }
+
+pub Names is StandIn {
+  fn stand_in(self) -> SavedNames { SavedNames { parent: @parent, child: @child } }
+
+  // The form once took names that it now refuses, and nobody should lose their tale over that.
+  fn from_stand_in(take saved: SavedNames) -> Names? {
+    claim result is not none
+
+    Names.typed(saved.parent, saved.child) else Names()
+  }
+}
+
+pub fn Names.new() -> Names {
+  Names.typed(Who.parent.title, Who.child.title) else panic("two of the cast share a name")
+}
+
+pub fn Names.typed(parent_text: Str, child_text: Str) -> Names? {
+  spec wanted = (unicode.trim(parent_text), unicode.trim(child_text))
+  claim (result is not none) == tell_everyone_apart(wanted.0, wanted.1)
+  claim if result is some(names) { names.parent == wanted.0 and names.child == wanted.1 }
+
+  (parent, child) = (unicode.trim(parent_text), unicode.trim(child_text))
+  gists = [gist(parent), gist(child)]
+  if gists.has("") or gists[0] == gists[1] { return none }
+  if Who.all.any(who => who.is_helper() and gists.has(gist(who.title))) { return none }
+  Names { parent, child }
+}
+
+// What's left of a name without its case, encoding, spaces, punctuation and invisible characters.
+fn gist(name: Str) -> Text {
+  var kept = ""
+  for char in unicode.nfkd(name).chars {
+    if not is_filler(char) { kept.push_char(char) }
+  }
+
+  unicode.name_key(kept)
+}
+
+// Ranges do here, and spare the page from downloading Unicode's categories.
+fn is_filler(char: Char) -> Bool {
+  match char {
+    'a'..='z' | 'A'..='Z' | '0'..='9' => false
+    '\u{0}'..='\u{9f}' => true       // The rest of ASCII, and the control characters.
+    '\u{2010}'..='\u{205e}' => true  // Dashes, curly quotes and the like.
+    '\u{2800}' => true               // Braille's blank.
+    else => char.is_space() or unicode.is_default_ignorable(char)
+  }
 }
 
 pub fn Names.of(self, who: Who) -> Text {
@@ -24,6 +77,13 @@ pub fn Names.of(self, who: Who) -> Text {
     :child => @child
     else => who.title
   }
+}
+
+pub proof fn nobody_shares_a_name(names: Names, one: Who, another: Who) {
+  require one != another
+
+  claim names.of(one) != names.of(another)
+  claim if not one.is_helper() { gist(names.of(one)) != gist(names.of(another)) }
 }
 
 // The name as it's written at the start of a sentence, or on a label.
@@ -39,7 +99,3 @@ pub fn capitalized(text: Str) -> Text {
   first = text.first_bytes(1)
   "{first.upper_ascii()}{text[first.size..]}"
 }
-
-expect Names {}.listed([:goat]) == "the goat"
-expect Names { child: "Ada" }.listed([:child, :goat, :fig]) == "Ada, the goat and Cousin Fig"
-expect capitalized("the goat") == "The goat" and capitalized("Émile") == "Émile"

@@ -3,7 +3,7 @@ import ./samples { deal, line_of, small_family, sorry }
 test "everyone who lets go is named, from the tail forward, and nobody who holds on" {
   line =
     line_of([deal(:mouse, :cheese), deal(:granny, :bun), sorry(:goat, :fig), deal(:cow, :kite)])
-  expect aftermath(small_family(), line, Names {})
+  expect aftermath(small_family(), line, Names())
     == "The cow, the goat and the mouse let go, and the line fell in a heap."
 }
 
@@ -14,7 +14,7 @@ test "the storyteller only promises a win to a line that's strong enough" {
   for bargain in small_family().winning_line.bargains {
     tale.ask(bargain.who)
     tale.strike(bargain)
-    said.push(tell(tale, Names {}, :big))
+    said.push(tell(tale, Names(), :big))
   }
 
   expect said == [

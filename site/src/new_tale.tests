@@ -26,7 +26,7 @@ test "names can change without losing the line, but not to a blank or to someone
   pull(tab)
   recruit(tab, "Cousin Fig", "the kite")
   tab.click("New tale")
-  for refused in ["  ", "mama", "The Goat"] {
+  for refused in ["  ", "mama", "The Goat", "Granny  Dot", "\u{200b}"] {
     tab.type("The child", refused)
     expect tab.is_disabled("Begin") and tab.is_disabled("Only change the names")
   }

@@ -1,11 +1,11 @@
 import random
 import ./favors { Treat }
 import ./generate { FamilyNumber, TurnipSize, make_family }
-import ./samples { deal, line_of, small_family, sorry }
+import ./samples { deal, line_of, named, small_family, sorry }
 
 test "the refrain reads from the tail to the turnip" {
   line = line_of([deal(:granny, :bun), sorry(:goat, :fig), deal(:fig, :kite)])
-  expect refrain(small_family(), line, Names { child: "Ada" }).map(verse => verse.text()) == [
+  expect refrain(small_family(), line, named("Mama", "Ada")).map(verse => verse.text()) == [
     "There was Cousin Fig, who kept an eye on the paper crown, but was given the kite that goes up with a wheee,",
     "holding on to the goat, who heard, “I’m sorry! The frog in the bed? That was me,”",
     "holding on to Granny Dot, who wouldn’t hold a jammy coat, but was promised the last sticky bun for tea,",
@@ -22,7 +22,7 @@ test "the words that are read out name everyone in the line once, in order, and 
   family = make_family(number, size)
   var rng = random.new(seed)
   line = line_of(rng.sample(family.offers, rng.below(family.offers.size)))
-  verses = refrain(family, line, Names {}).map(verse => verse.text())
+  verses = refrain(family, line, Names()).map(verse => verse.text())
   (heave, last) = ending(family.pull(line))
   text = "{verses.join(" ")} {heave} {last}"
 

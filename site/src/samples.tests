@@ -4,6 +4,11 @@ import ./conditions { Demand }
 import ./family { Family }
 import ./favors { Bargain, Treat }
 import ./line { Line }
+import ./names { Names }
+
+pub fn named(parent: Str, child: Str) -> Names {
+  Names.typed(parent, child) else panic("those names were refused")
+}
 
 pub fn deal(who: Who, treat: Treat) -> Bargain { Bargain { who, favor: :treat(treat) } }
 
