@@ -2,10 +2,10 @@
 import ./cast { Who }
 import ./conditions { Condition }
 import ./family { Family, Outcome }
-import ./favors { Favor }
+import ./favors { Favor, Treat }
 import ./line { Line }
 import ./names { Names, capitalized }
-import ./words { marks, treat_name, treat_rhyme }
+import ./words { marks, tells_of, treat_name, treat_rhyme }
 
 pub data Verse { key who: Who, lead: Text, name: Text, grudges: List<Text>, bargain: Text }
 
@@ -23,6 +23,9 @@ pub fn refrain(family: Family, line: Line, names: Names) -> List<Verse> {
       if bargain.who == verse.who { verse.bargain == favor_rhyme(bargain.favor) }
     }
   }
+
+  // It has all of that helper's grudges, and nobody else's.
+  claim every verse in result { verse.grudges == grudges_of(family, verse.who) }
 
   chain = line.everyone().reversed()
   chain.map(who => Verse {
@@ -45,10 +48,11 @@ pub fn Verse.aside(self) -> Text {
 
 pub fn Verse.second_line(self) -> Text {
   joint = if @grudges.is_empty() { "who" } else { "but" }
-
-  // A comma goes inside a closing quotation mark.
-  "{joint} {@bargain},".replace("”,", ",”")
+  "{joint} {with_comma(@bargain)}"
 }
+
+// A comma goes inside a closing quotation mark.
+fn with_comma(words: Str) -> Text { "{words},".replace("”,", ",”") }
 
 pub fn Verse.text(self) -> Text { "{@lead} {@name}{@aside()} {@second_line()}" }
 
@@ -66,8 +70,45 @@ pub fn ending(outcome: Outcome?) -> (Text, Text) {
 
 // The whole refrain, as the passages that are read out.
 pub fn recitation(family: Family, line: Line, names: Names, outcome: Outcome?) -> List<Text> {
+  claim recites(result, family, line, names, outcome)
+
   (heave, last) = ending(outcome)
   refrain(family, line, names).map(verse => verse.text()) + ["{heave} {last}"]
+}
+
+// There's a passage for each place in the line, from the tail, and then only the closing couplet.
+pub spec fn recites(
+  passages: [Text],
+  family: Family,
+  line: Line,
+  names: Names,
+  outcome: Outcome?,
+) -> Bool {
+  places = line.everyone().size
+  passages.size == places + 1
+    and passages[places] == "{ending(outcome).0} {ending(outcome).1}"
+    and every i in 0..places {
+      is_verse_for(passages[i], places - 1 - i, family, line, names)
+    }
+}
+
+// The passage has the name, the grudges and the bargain of whoever is at this place, and no more.
+spec fn is_verse_for(passage: Str, place: Int, family: Family, line: Line, names: Names) -> Bool {
+  require 0 <= place < line.everyone().size
+
+  who = line.everyone()[place]
+  lead = if place == line.everyone().size - 1 { "There was" } else { "holding on to" }
+  grudges = grudges_of(family, who)
+  rhyme = if place < 2 { gardener_rhyme(who) } else { favor_rhyme(line.bargains[place - 2].favor) }
+  if grudges.size == 0 {
+    passage == "{lead} {names.of(who)}, who {with_comma(rhyme)}"
+  } else {
+    passage == "{lead} {names.of(who)}, who {grudges.join(" and ")}, but {with_comma(rhyme)}"
+  }
+}
+
+spec fn grudges_of(family: Family, who: Who) -> List<Text> {
+  family.demands.filter(demand => demand.who == who).filter_map(demand => grudge(demand.condition))
 }
 
 fn gardener_rhyme(who: Who) -> Text {
@@ -84,6 +125,8 @@ fn favor_rhyme(favor: Favor) -> Text {
     :apology(from) => "heard, “I’m sorry! {capitalized(marks(from).misdeed)}? That was me”"
   }
 }
+
+claim every treat: Treat { tells_of(favor_rhyme(:treat(treat)), treat) }
 
 fn grudge(condition: Condition) -> Text? {
   match condition {

@@ -1,4 +1,5 @@
 import random
+import ./conditions { Demand }
 import ./favors { Treat }
 import ./generate { FamilyNumber, TurnipSize, make_family }
 import ./samples { deal, line_of, named, small_family, sorry }
@@ -22,16 +23,60 @@ test "the words that are read out name everyone in the line once, in order, and 
   family = make_family(number, size)
   var rng = random.new(seed)
   line = line_of(rng.sample(family.offers, rng.below(family.offers.size)))
-  verses = refrain(family, line, Names()).map(verse => verse.text())
-  (heave, last) = ending(family.pull(line))
-  text = "{verses.join(" ")} {heave} {last}"
+  names = each(Names(), named("Pip", "Mama"), named("Baba Yaga", "Zoë"))
+  for outcome in [none, some(family.pull(line))] {
+    expect named_in(recitation(family, line, names, outcome).join(" "), names).reversed()
+      == line.everyone()
+  }
+}
 
-  var heard = List<Who>()
-  for at in 0..text.size {
-    heard.append(Who.all.filter(who => text.bytes[at..].starts_with(who.title)))
+// Everyone whose name is in the text, as often as it's there, and in that order.
+fn named_in(text: Str, names: Names) -> List<Who> {
+  heard = text.lower_ascii()
+  cast = Who.all.map(who => (who, names.of(who).lower_ascii()))
+  var found = List<Who>()
+  for at in 0..heard.size {
+    for (who, name) in cast {
+      if heard.bytes[at..].starts_with(name) { found.push(who) }
+    }
   }
 
-  expect heard.reversed() == line.everyone()
+  found
+}
+
+test "no rhyme, grudge or ending has anyone's name in it" {
+  var phrases = Outcome.all.map(outcome => ending(outcome).1) + [ending(none).0, ending(none).1]
+  var conditions: List<Condition> = [:last, :not_last]
+  for who in Who.all {
+    phrases.extend([gardener_rhyme(who), favor_rhyme(:apology(who))])
+    conditions.extend([:wont_hold(who), :wont_be_held_by(who), :apart_from(who), :next_to(who)])
+    conditions.append(Treat.all.map(treat => Condition.jealous_of(who, treat)))
+  }
+
+  phrases.append(Treat.all.map(treat => favor_rhyme(:treat(treat))))
+  phrases.append(conditions.filter_map(grudge))
+  for phrase in phrases { expect named_in(phrase, Names()).is_empty() }
+}
+
+test "a helper with two grudges has both read out, before the couplet" {
+  line = line_of([deal(:pig, :honey), deal(:cat, :shell)])
+  family = Family.around(
+    line,
+    [],
+    [],
+    [
+      Demand { who: :pig, condition: :not_last },
+      Demand { who: :cat, condition: :last },
+      Demand { who: :pig, condition: :next_to(:child) },
+    ],
+  )
+  expect recitation(family, line, named("Papa", "Zoë"), :pulled_up) == [
+    "There was the cat, who was too ticklish to hold, but was handed the shell with the sound of the sea,",
+    "holding on to the pig, who wouldn’t go last and had to be near a yellow raincoat, but was given the honey, with thanks to the bee,",
+    "holding on to Zoë, who said, “I can help! You can count upon me,”",
+    "holding on to Papa, who had planted a seed that was ever so wee,",
+    "holding on to the turnip. A-one, two, three! And POP! went the turnip. The turnip came free!",
+  ]
 }
 
 test "no two favors sound alike, and no two people's grudges do" {
