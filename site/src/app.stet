@@ -7,10 +7,21 @@ import ./field { Field }
 import ./game
 import ./new_tale { NewTale }
 import ./recital
+import ./refrain
+import ./story
 import ./verses { Verses }
 import ./voice { BrowserVoice, Voice }
 
 with Voice = BrowserVoice {}
+
+// Whatever starts a recital passes on just what `recitation` or `passages` gave it.
+claim before recital.begin(texts) {
+  (any refrain.recitation(_, _, _, _) returned verses { texts == verses })
+    or (any story.passages(_, _, _, _) returned page { texts == page })
+}
+
+// The voice only speaks in a recital.
+claim never uses Voice.say except [recital.begin, recital.toggle_voice]
 
 const config = site.Config { base: "./" }
 

@@ -60,3 +60,28 @@ test "with the voice on, the book reads each page as it's turned"
   expect Voice.say.calls.size == 1
   expect Voice.say.calls[0].args.text == tab.texts(css(".open .caption"))[0]
 }
+
+test "every page of the book is read just as it's printed, with the readers' own names"
+    with test_tabs, Voice = Listener {} {
+  tab = open_small_tale()
+  win(tab)
+  tab.click("New tale")
+  tab.type("The child", "Zoë")
+  tab.click("Only change the names")
+  tab.click("Voice")
+  tab.click("Recite it")
+  var printed = tab.texts(css(".verses li"))
+  wait(2m)
+  tab.click("To supper!")
+  for page in 0..5 {
+    tab.click(if page == 0 { "Read from the start" } else { "Turn the page" })
+    printed.append(tab.texts(css(".open .verses li, .open .guests li, .open .caption")))
+    wait(2m)
+  }
+
+  expect printed.count(passage => passage.contains("Zoë")) == 6
+  expect Voice.say.calls.size == printed.size
+  for i, passage in printed {
+    expect Voice.say.calls[i].args.text.replace("\n", " ") == passage
+  }
+}

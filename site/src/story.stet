@@ -2,7 +2,7 @@
 import ./generate { TurnipSize }
 import ./names { Names }
 import ./narration { aftermath, opening }
-import ./refrain { recitation }
+import ./refrain { recitation, recites }
 import ./supper { seats }
 import ./tale { Tale }
 
@@ -13,6 +13,11 @@ pub const closing =
 
 // Each pull gets a page, unless it only repeats the one before.
 pub fn leaves(tale: Tale) -> List<Leaf> {
+  spec told = range_list(0, tale.attempts.size)
+    .filter(i => i == 0 or tale.attempts.get(i) != tale.attempts.get(i - 1))
+  claim result.size == told.size + 2 and result[0] == :cover and result[result.size - 1] == :supper
+  claim every page, pull in told { result[page + 1] is :attempt(i) and i == pull }
+
   var pages: List<Leaf> = [:cover]
   for i, line in tale.attempts {
     if i == 0 or line != tale.attempts[i - 1] { pages.push(:attempt(i)) }
@@ -22,6 +27,20 @@ pub fn leaves(tale: Tale) -> List<Leaf> {
 }
 
 pub fn passages(leaf: Leaf, tale: Tale, names: Names, size: TurnipSize) -> List<Text> {
+  // A pull's page recites the line as it stood then, with that pull's outcome, and then its
+  // caption.
+  claim if leaf is :attempt(i) and tale.attempts.get(i) is some(line) {
+    result.last() == aftermath(tale.family, line, names)
+      and recites(result[..result.size - 1], tale.family, line, names, tale.family.pull(line))
+  }
+
+  // Supper's has a sentence for each seat in turn, with that guest's name and deed.
+  spec seated = seats(tale.family, tale.line)
+  claim if leaf == :supper {
+    result.size == seated.size + 1
+      and every i, seat in seated { result[i] == "{names.heading(seat.who)} {seat.deed(names)}" }
+  }
+
   match leaf {
     :cover => [opening(names, size)]
     :attempt(i) => {
