@@ -73,6 +73,8 @@ pub fn Family.lets_go(self, who: Who, line: Line) -> Bool {
 
 // Those who won't hold on, from the tail of the line forward.
 pub fn Family.sulkers(self, line: Line) -> List<Who> {
+  claim every who: Who { result.has(who) == @lets_go(who, line) }
+
   line.everyone().reversed().filter(who => @lets_go(who, line))
 }
 

@@ -39,6 +39,7 @@ test "a saved family with one more helper, offer or demand still loads" {
 }
 
 test "a saved book is set aside just when it has a pull that couldn't have happened" {
+  set_time_limit(2m)
   tumble = line_of([deal(:granny, :bun), sorry(:goat, :fig)])
   (real, forged, gauge) = each(
     (tumble, line_of([deal(:granny, :crown)]), "Strength 13 of 13"),

@@ -1,7 +1,8 @@
 import random
-import test_tabs
+import test_tabs { BrowserTab, css, open_tab }
 import ./generate { FamilyNumber, TurnipSize, make_family }
 import ./play { open_small_tale, pull, recruit, teller }
+import ./refrain { recitation }
 import ./samples { small_family }
 import ./winnable { follow_hint }
 
@@ -48,4 +49,55 @@ test "a hint says when to wait for more hands, to send one away and to pull" {
     (Hint.pull, "This line will do it. Pull!"),
   )
   expect hint.text(Tale(small_family()), Names()) == "A little bird whispers, “{advice}”"
+}
+
+test "the page has a button for each hint, and shows the proved refrain all the way to a win"
+    with test_tabs {
+  set_time_limit(2m)
+  (size, label) = each(
+    (TurnipSize.big, "Big"),
+    (TurnipSize.enormous, "Enormous"),
+    (TurnipSize.gigantic, "Gigantic"),
+  )
+  tab = open_tab("/")
+  tab.click("New tale")
+  tab.click(label)
+  tab.type("Family number", "77")
+  tab.click("Begin")
+
+  // Start from a muddle, by taking up every offer, with the winning ones in the wrong order.
+  var tale = Tale(make_family(77, size))
+  while tale.present() != tale.family.helpers {
+    pull(tab)
+    tale.pull()
+  }
+
+  for offer in tale.family.offers.reversed() {
+    if not tale.asked.has(offer.who) { press_for(tab, :ask(offer.who), tale) }
+    press_for(tab, :give(offer), tale)
+    tale.ask(offer.who)
+    tale.strike(offer)
+  }
+
+  while not tale.is_won() {
+    press_for(tab, next_hint(tale), tale)
+    follow_hint(edit tale)
+    expect tab.texts(css(".verses li"))
+      == recitation(tale.family, tale.line, Names(), tale.outcome())
+  }
+
+  expect tab.is_visible("To supper!")
+}
+
+fn press_for(tab: BrowserTab, hint: Hint, tale: Tale) {
+  match hint {
+    :pull | :make_noise => pull(tab)
+    :ask(who) => tab.click("Ask {who.title}")
+    :give(bargain) => tab.click("Give {bargain.who.title} {favor_name(bargain.favor, Names())}")
+    :move(who, to) => {
+      from = tale.line.place_of(who) else panic("the hint moves a bystander")
+      for _ in to..from { tab.click("Move {who.title} forward") }
+    }
+    :dismiss(who) => tab.click("Let {who.title} sit out")
+  }
 }

@@ -40,6 +40,12 @@ pub fn Line.favor_of(self, who: Who) -> Favor? {
 }
 
 pub fn Line.holder_of(self, favor: Favor) -> Who? {
+  claim every bargain in @bargains {
+    if bargain.favor == favor { result == bargain.who }
+  }
+
+  claim (result is none) == every bargain in @bargains { bargain.favor != favor }
+
   @bargains.first_where(bargain => bargain.favor == favor)?.who
 }
 
