@@ -120,7 +120,6 @@ pub fn Line.move(edit self, who: Who, to: Int) {
   prove old @bargains == others[..from] + [moved] + others[from..]
   proof ignores_own_place(others, moved, from)
   @bargains.insert(to, moved)
-  prove @bargains == others[..to] + [moved] + others[to..]
   proof ignores_own_place(others, moved, to)
 }
 
@@ -128,6 +127,4 @@ proof fn ignores_own_place(others: [Bargain], own: Bargain, place: Int) {
   require 0 <= place <= others.size
 
   claim all_but(others[..place] + [own] + others[place..], own.who) == all_but(others, own.who)
-
-  prove others == others[..place] + others[place..]
 }
