@@ -57,3 +57,15 @@ test "a pull that's under way doesn't carry over into a new tale" {
   wait(3s)
   expect teller(tab).ends_with("Give it a pull!")
 }
+
+test "a name in capitals, ended with Shift still held, doesn't cost the finished book" {
+  tab = open_small_tale()
+  win(tab)
+  tab.click("New tale")
+  tab.type("The child", "ADA")
+  tab.press("shift+enter")
+  expect tab.texts(css(".gauge")) == ["Strength 13 of 13"]
+  tab.click("Only change the names")
+  tab.click("To supper!")
+  expect tab.texts(css(".guests b")).has("ADA")
+}
