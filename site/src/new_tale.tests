@@ -69,3 +69,29 @@ test "a name in capitals, ended with Shift still held, doesn't cost the finished
   tab.click("To supper!")
   expect tab.texts(css(".guests b")).has("ADA")
 }
+
+test "no key that's pressed in a name changes the saved tale, whatever is held with it" {
+  set_time_limit(2m)
+  tab = open_small_tale()
+  pull(tab)
+  before = tab.stored(:local, "turnip")
+  field = each("The grown-up", "The child")
+  for held in ["", "shift+", "ctrl+", "alt+", "meta+", "ctrl+shift+", "alt+shift+", "meta+shift+"] {
+    for key in ["enter", "space", "tab", "escape", "backspace", "down", "a"] {
+      if tab.count(role(:dialog)) == 0 { tab.click("New tale") }
+      tab.type(field, "Ada")
+      tab.press(held + key)
+      expect tab.stored(:local, "turnip") == before
+    }
+  }
+}
+
+test "Enter in the family's number begins that tale, with the names that were typed" {
+  tab = open_small_tale()
+  pull(tab)
+  tab.click("New tale")
+  tab.type("The child", "Ada")
+  tab.type("Family number", "42")
+  tab.press("enter")
+  expect teller(tab).starts_with("Mama and Ada grew a turnip")
+}
