@@ -24,17 +24,18 @@ pub view NewTale(on.close) {
   }
 
   <Dialog class="new-tale" aria-label="A new tale" on.close={on.close()}>
-    <form on.submit={begin()}>
-      <h2>"A new tale"</h2>
+    <h2>"A new tale"</h2>
 
-      // Someone who only came to change a name shouldn't lose their tale by pressing Enter.
-      <div class="readers" on.keydown.enter={event.prevent_default()}>
-        <label>"The grown-up" <input maxlength={longest_name} value={edit @parent}/></label>
-        <label>"The child" <input maxlength={longest_name} value={edit @child}/></label>
-      </div>
-      if @chosen is none {
-        <p class="danger" role="alert">"Each needs a name that nobody else in the story has."</p>
-      }
+    // The names are outside the form, so that no key in them can submit it. Someone who only came
+    // to change a name would lose their tale.
+    <div class="readers">
+      <label>"The grown-up" <input maxlength={longest_name} value={edit @parent}/></label>
+      <label>"The child" <input maxlength={longest_name} value={edit @child}/></label>
+    </div>
+    if @chosen is none {
+      <p class="danger" role="alert">"Each needs a name that nobody else in the story has."</p>
+    }
+    <form on.submit={begin()}>
       <fieldset class="sizes">
         <legend>"How large is the turnip?"</legend>
         for i, choice in TurnipSize.all key choice {
