@@ -79,6 +79,13 @@ test "a helper with two grudges has both read out, before the couplet" {
   ]
 }
 
+test "a helper who would begrudge two others the same treat keeps an eye on it once" {
+  family = make_family(54, :gigantic)
+  expect family.demands_of(:grandpa).count(it => it.condition is :jealous_of(_, :trumpet)) == 2
+  expect recitation(family, line_of([deal(:grandpa, :kite)]), Names(), none)[0]
+    == "There was Grandpa Ivo, who kept an eye on the tin trumpet, but was given the kite that goes up with a wheee,"
+}
+
 test "no two favors sound alike, and no two people's grudges do" {
   favors = Treat.all.map(treat => Favor.treat(treat)) + Who.all.map(who => Favor.apology(who))
   expect Set.of(favors.map(favor_rhyme)).size == favors.size
