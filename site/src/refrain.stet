@@ -5,6 +5,7 @@ import ./family { Family, Outcome }
 import ./favors { Favor, Treat }
 import ./line { Line }
 import ./names { Names, capitalized }
+import ./repeats { has_no_repeats }
 import ./words { marks, tells_of, treat_name, treat_rhyme }
 
 pub data Verse { key who: Who, lead: Text, name: Text, grudges: List<Text>, bargain: Text }
@@ -26,6 +27,9 @@ pub fn refrain(family: Family, line: Line, names: Names) -> List<Verse> {
 
   // It has all of that helper's grudges, and nobody else's.
   claim every verse in result { verse.grudges == grudges_of(family, verse.who) }
+
+  // No verse says the same thing twice.
+  claim every verse in result { has_no_repeats(verse.grudges) }
 
   chain = line.everyone().reversed()
   chain.map(who => Verse {
