@@ -5,7 +5,7 @@ import ./family { Family, Outcome }
 import ./favors { Favor, Treat }
 import ./line { Line }
 import ./names { Names, capitalized }
-import ./repeats { has_no_repeats }
+import ./repeats { has_no_repeats, without_repeats }
 import ./words { marks, tells_of, treat_name, treat_rhyme }
 
 pub data Verse { key who: Who, lead: Text, name: Text, grudges: List<Text>, bargain: Text }
@@ -36,7 +36,8 @@ pub fn refrain(family: Family, line: Line, names: Names) -> List<Verse> {
     who,
     lead: if who == chain[0] { "There was" } else { "holding on to" },
     name: names.of(who),
-    grudges: family.demands_of(who).filter_map(demand => grudge(demand.condition)),
+    // Jealousy of two helpers over one treat comes out in the same words.
+    grudges: without_repeats(family.demands_of(who).filter_map(demand => grudge(demand.condition))),
     bargain: if line.favor_of(who) is some(favor) {
       favor_rhyme(favor)
     } else {
@@ -112,7 +113,8 @@ spec fn is_verse_for(passage: Str, place: Int, family: Family, line: Line, names
 }
 
 spec fn grudges_of(family: Family, who: Who) -> List<Text> {
-  family.demands.filter(demand => demand.who == who).filter_map(demand => grudge(demand.condition))
+  own = family.demands.filter(demand => demand.who == who)
+  without_repeats(own.filter_map(demand => grudge(demand.condition)))
 }
 
 fn gardener_rhyme(who: Who) -> Text {
