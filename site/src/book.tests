@@ -1,5 +1,5 @@
-import test_tabs { css }
-import ./play { open_small_tale, teller, win }
+import test_tabs { css, wait }
+import ./play { open_long_tale, open_small_tale, teller, win }
 
 with test_tabs
 
@@ -61,4 +61,16 @@ test "turning a page stops the reading of the last one" {
   expect tab.texts(css(".reciting b")) == ["The mouse"]
   tab.click("Previous page")
   expect tab.count(css(".reciting")) == 0
+}
+
+test "on a phone, the book opens at the supper table, though the cards had been scrolled" {
+  set_time_limit(2m)
+  tab = open_long_tale()
+  tab.resize(360, 640)
+  tab.scroll_by(css(".teller"), 0.0, 900.0)
+  wait(1s)
+  expect tab.bounding_box(css(".masthead")).y < -800.0
+  tab.click("To supper!")
+  wait(1s)
+  expect tab.bounding_box(css(".feast")).y >= 0.0
 }

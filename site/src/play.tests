@@ -1,14 +1,25 @@
 // Steps that the page's tests share.
 import json
 import test_tabs { BrowserTab, css, open_tab, wait }
+import ./generate { TurnipSize, make_family }
 import ./samples { small_family }
 import ./tale { Tale }
+import ./winnable { follow_hints }
 
 // Opens the page on the hand-made family, whose every answer can be worked out by hand.
-pub fn open_small_tale() -> BrowserTab {
+pub fn open_small_tale() -> BrowserTab { open_tale(Tale(small_family()), :big) }
+
+// Opens the page on a tale that's been won, and whose book has long pages.
+pub fn open_long_tale() -> BrowserTab {
+  var tale = Tale(make_family(1, :gigantic))
+  follow_hints(edit tale)
+  open_tale(tale, :gigantic)
+}
+
+fn open_tale(tale: Tale, size: TurnipSize) -> BrowserTab {
   tab = open_tab("/")
-  tale = json.encode(Tale(small_family()))
-  tab.store(:local, "turnip", `{"number":1,"size":"big","names":{},"tale":` + tale + "}")
+  saved = `{"number":1,"size":` + json.encode(size) + `,"names":{},"tale":` + json.encode(tale)
+  tab.store(:local, "turnip", saved + "}")
   tab.reload()
   tab
 }
