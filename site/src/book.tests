@@ -74,3 +74,19 @@ test "on a phone, the book opens at the supper table, though the cards had been 
   wait(1s)
   expect tab.bounding_box(css(".feast")).y >= 0.0
 }
+
+test "every page opens with its top in sight, wherever the last one was scrolled to" {
+  set_time_limit(2m)
+  (width, height) = each((360, 640), (740, 360), (1280, 640))
+  tab = open_long_tale()
+  tab.resize(width, height)
+  tab.focus("To supper!")
+  for (key, page) in [("enter", 4), ("left", 3), ("left", 2), ("right", 3), ("right", 4)] {
+    tab.scroll_by(css("main"), 0.0, 5000.0)
+    wait(1s)
+    tab.press(key)
+    wait(1s)
+    expect tab.is_visible("Page {page} of 4")
+    expect 0.0 <= tab.bounding_box(css(".leaf.open")).y < F64(height) / 2.0
+  }
+}
