@@ -20,6 +20,13 @@ pub view Book() {
   // It falls open at the supper, which is the one page that the player hasn't lived through.
   var open_at = @leaves.size - 1
 
+  // The window may have been scrolled down the cards, or down the page before.
+  task show_top {
+    restart on @open_at
+
+    Window.scroll_into_view("book-actions")
+  }
+
   fn turn_to(position: Int) {
     if not (0 <= position < @leaves.size) { return }
     recital.stop()
@@ -39,7 +46,7 @@ pub view Book() {
     on.keydown.left={turn_to(@open_at - 1)}
     on.keydown.right={turn_to(@open_at + 1)}
   >
-    <div class="actions">
+    <div class="actions" id="book-actions">
       <button on.click={game.close_book()}><Icon name={icons.sprout}/>"Garden"</button>
       <button on.click={read_page()}><Icon name={icons.play}/>"Read this page"</button>
       <button on.click={Window.print()}><Icon name={icons.printer}/>"Print"</button>

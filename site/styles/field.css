@@ -59,7 +59,7 @@
 
 /* The picture stays in sight while the player bargains, if the window has room for that. */
 @media (min-height: 640px) {
-  html { scroll-padding-top: calc(clamp(170px, min(37vh, 42vw), 400px) + 140px); }
+  html:has(.garden) { scroll-padding-top: calc(clamp(170px, min(37vh, 42vw), 400px) + 140px); }
 
   .garden {
     position: sticky;
