@@ -90,3 +90,22 @@ test "every page opens with its top in sight, wherever the last one was scrolled
     expect 0.0 <= tab.bounding_box(css(".leaf.open")).y < F64(height) / 2.0
   }
 }
+
+test "a printout ends where the book does, so that no blank sheet follows" {
+  set_time_limit(2m)
+  tab = open_long_tale()
+  tab.click("To supper!")
+  tab.set_printing(true)
+  (last, whole) = (tab.bounding_box(css(".leaf:last-child")), tab.bounding_box(css("body")))
+  expect last.y + last.height == whole.y + whole.height
+}
+
+test "a page that's printed while it's being read has no line marked" {
+  set_time_limit(2m)
+  tab = open_long_tale()
+  tab.click("To supper!")
+  tab.click("Read this page")
+  expect tab.count(css(".reciting")) == 1
+  tab.set_printing(true)
+  expect tab.count(css(".reciting")) == 0
+}
