@@ -109,3 +109,23 @@ test "a page that's printed while it's being read has no line marked" {
   tab.set_printing(true)
   expect tab.count(css(".reciting")) == 0
 }
+
+test "a printout is every page's words and nothing else, whichever page is being read" {
+  set_time_limit(2m)
+  tab = open_long_tale()
+  tab.click("To supper!")
+  var words = List<Text>()
+  for page in 0..4 {
+    tab.click(if page == 0 { "Read from the start" } else { "Turn the page" })
+    words.append(tab.texts(css(".leaf.open")))
+  }
+
+  for _ in 0..4 {
+    tab.click("Read this page")
+    tab.set_printing(true)
+    expect tab.texts(css("body")) == [words.join(" ")]
+    expect tab.count(css(".reciting")) == 0
+    tab.set_printing(false)
+    tab.click("Previous page")
+  }
+}
