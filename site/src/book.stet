@@ -27,6 +27,20 @@ pub view Book() {
     Window.scroll_into_view("book-actions")
   }
 
+  // Printing stops a recital, or the mark on its line would be printed too. This hears the
+  // browser's own command in time, but not the page's, so `print` sees to that one.
+  task stop_for_printing {
+    loop {
+      await Window.wait_for(["beforeprint"])
+      recital.stop()
+    }
+  }
+
+  fn print() {
+    recital.stop()
+    Window.print()
+  }
+
   fn turn_to(position: Int) {
     if not (0 <= position < @leaves.size) { return }
     recital.stop()
@@ -49,7 +63,7 @@ pub view Book() {
     <div class="actions" id="book-actions">
       <button on.click={game.close_book()}><Icon name={icons.sprout}/>"Garden"</button>
       <button on.click={read_page()}><Icon name={icons.play}/>"Read this page"</button>
-      <button on.click={Window.print()}><Icon name={icons.printer}/>"Print"</button>
+      <button on.click={print()}><Icon name={icons.printer}/>"Print"</button>
       <Pager position={@open_at} count={@leaves.size} on.turn={turn_to(value)}/>
     </div>
 

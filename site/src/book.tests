@@ -106,7 +106,7 @@ test "a page that's printed while it's being read has no line marked" {
   tab.click("To supper!")
   tab.click("Read this page")
   expect tab.count(css(".reciting")) == 1
-  tab.set_printing(true)
+  if each(true, false) { tab.set_printing(true) } else { tab.click("Print") }
   expect tab.count(css(".reciting")) == 0
 }
 

@@ -126,6 +126,8 @@
   body,
   body .sheet { background: none; }
 
+  body .sheet { padding-bottom: 0; }
+
   .sheet .masthead,
   .sheet .actions { display: none; }
 
