@@ -48,3 +48,15 @@ test "names that differ are kept as they were typed" {
   names = named(" {parent} ", child)
   expect names.of(:parent) == parent and names.of(:child) == child
 }
+
+test "a name that begins a sentence gets its capital, in any alphabet that has them" {
+  (typed, shown) = each(
+    ("ada", "Ada"),
+    ("émile", "Émile"),
+    ("łucja", "Łucja"),
+    ("иван", "Иван"),
+    ("小明", "小明"),
+    ("ნინო", "ნინო"),
+  )
+  expect named("Mama", typed).heading(:child) == shown
+}
