@@ -96,6 +96,10 @@ pub fn Names.listed(self, people: [Who]) -> Text {
 }
 
 pub fn capitalized(text: Str) -> Text {
-  first = text.first_bytes(1)
-  "{first.upper_ascii()}{text[first.size..]}"
+  var written = ""
+  for char in text.chars {
+    written.push_char(if written.is_empty() { unicode.title_char(char) } else { char })
+  }
+
+  written
 }
