@@ -36,6 +36,20 @@ test "the picture, the gauge and the refrain follow each bargain and move" {
   expect tab.texts(css(".verses b")) == ["Granny Dot", "Pip", "Mama"]
 }
 
+test "an arrow moves a helper just one place" {
+  tab = open_small_tale()
+  pull(tab)
+  recruit(tab, "Granny Dot", "the sticky bun")
+  recruit(tab, "the goat", "a sorry from Cousin Fig")
+  recruit(tab, "Cousin Fig", "the kite")
+  (arrow, order) = each(
+    ("Move Granny Dot back", "Cousin Fig, Granny Dot, the goat, Pip, Mama"),
+    ("Move Cousin Fig forward", "the goat, Cousin Fig, Granny Dot, Pip, Mama"),
+  )
+  tab.click(arrow)
+  expect tab.texts(css(".verses b")).join(", ") == order
+}
+
 test "a helper whose favor is given away walks off, and the storyteller says so" {
   tab = open_small_tale()
   pull(tab)

@@ -49,6 +49,41 @@ test "a change to the line cuts short a recital of the old one"
   expect Voice.say.calls.size == 1
 }
 
+test "a recital never carries on with a line or a name that's out of date"
+    with test_tabs, Voice = Listener {} {
+  tab = open_small_tale()
+  pull(tab)
+  recruit(tab, "Granny Dot", "the sticky bun")
+  recruit(tab, "Cousin Fig", "the kite")
+  tab.click("Voice")
+  tab.click("Recite it")
+  button = each(
+    "Give Granny Dot the paper crown",
+    "Move Granny Dot back",
+    "Let Granny Dot sit out",
+    "Only change the names",
+  )
+  if button == "Only change the names" {
+    tab.click("New tale")
+    tab.type("The child", "Ada")
+  }
+
+  tab.click(button)
+  wait(1m)
+  expect Voice.say.calls.size == 1
+}
+
+test "closing the book stops the reading of its page" with test_tabs, Voice = Listener {} {
+  tab = open_small_tale()
+  win(tab)
+  tab.click("To supper!")
+  tab.click("Voice")
+  tab.click("Read this page")
+  tab.click("Garden")
+  wait(1m)
+  expect Voice.say.calls.size == 1
+}
+
 test "with the voice on, the book reads each page as it's turned"
     with test_tabs, Voice = Listener {} {
   tab = open_small_tale()
