@@ -44,14 +44,15 @@ test "a number always gives the same family, and the next gives another" {
   expect make_family(7, :enormous) != make_family(8, :enormous)
 }
 
-test "an apology never counts while whoever made it sits out" (
-  number: FamilyNumber,
-  size: TurnipSize,
-) {
-  family = make_family(number, size)
-  for offer in family.offers {
-    :apology(culprit) = offer.favor else continue
-    expect family.demands.has(Demand { who: offer.who, condition: :sorry_must_help(culprit) })
-    expect culprit != offer.who and family.helpers.has(culprit)
+test "in every family there is, an apology never counts while whoever made it sits out" {
+  set_time_limit(5m)
+  size = each(TurnipSize.all)
+  for number in 1..=last_family_number {
+    family = make_family(number, size)
+    for offer in family.offers {
+      :apology(culprit) = offer.favor else continue
+      expect family.demands.has(Demand { who: offer.who, condition: :sorry_must_help(culprit) })
+      expect culprit != offer.who and family.helpers.has(culprit)
+    }
   }
 }
