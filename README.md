@@ -7,7 +7,7 @@ A picture-book puzzle to play with a child. Talk a quarrelsome family into one t
 3. **Arrange** the line, by dragging in the picture or with the arrows on the cards, until nobody grumbles. **Hint** gives one step at a time.
 4. When the turnip is up, go **to supper**. Your pulls are now a book to read or print.
 
-**Voice** reads aloud, if the browser has a voice. **New tale** takes your own names, a size of turnip and a family's number. The tale is saved in the browser.
+**Voice** reads aloud, if the browser has a voice. **New tale** takes your own names, of up to 12 letters, a size of turnip and a family's number. The browser saves one tale, so beginning another replaces it and its book.
 
     stet run --watch    # serves it on port 8080
     stet test           # runs the tests, some of them in Chromium
@@ -21,29 +21,29 @@ It's written in Stet, whose pages are experimental. It has only been tried in Ch
 - A helper lets go if any of their conditions isn't met. An apology only counts if whoever made it is in the line.
 - If anyone lets go, the whole line tumbles. Otherwise the turnip comes up if their strength adds up to its weight.
 - Until then any bargain can be changed, and there's no limit on pulls, so nobody can lose.
-- The refrain runs from the tail to the turnip. It tells a grudge by what it's about ("a jammy coat"), so that nobody is named twice.
-- The book leaves out a pull that only repeats the one before. Supper includes those who didn't pull.
+- The refrain runs from the tail to the turnip. It tells a grudge by what it's about ("a jammy coat"), so that nobody is named twice. Two grudges about the same treat are told as one.
+- The book leaves out a pull that only repeats the one before. Supper includes those who didn't pull. Printing stops the reading.
 - A reader's name can't be blank, or be anyone else's. Case, spaces, common punctuation, invisible characters and how a letter is encoded make no difference, but accents do.
 
 ## What's proved, and what's only tested
 
 | Proved | Where the proof stops, and tests take over |
 |-|-|
-| The refrain's text has one verse for each member of the line, from the tail, and then the closing couplet. A verse has that member's name, all of their own grudges, the rhyme for their own favor, and nothing else. | The wording of each grudge, apology and couplet and of the readers' two rhymes, the adding of a verse's last comma, and that none of the phrases has one of the cast's names in it. |
+| The refrain's text has one verse for each member of the line, from the tail, and then the closing couplet. A verse has that member's name, each of their own grudges once, the rhyme for their own favor, and nothing else. | The wording of each grudge, apology and couplet and of the readers' two rhymes, the adding of a verse's last comma, and that none of the phrases has one of the cast's names in it. |
 | A treat's name, its rhyme and its line for supper each mention that treat and no other. | That the treats' verses rhyme, and that a guest gets the line for their own treat. The rest of those words are mostly unchecked. |
 | The book has a cover, each pull that isn't a repeat, in order, and supper. What's read for a pull is the refrain of the line as it stood then, and its caption. Every recital is of a whole refrain or a whole page, given Stet's experimental model of pages. | That it's the current line or the open page that's recited, that the voice says each passage in turn, that the page prints the same words, and the captions' wording. |
 | Nobody shares a name, and neither reader's is blank, whether it was typed or loaded. No other name is refused. | Which spellings count as the same name, or as blank. |
 | Nobody stands in two places, no favor is promised twice, and a family lists each helper and each of their terms once. Every helper in the line, or in one of the book's pulls, had come out, has been asked, and has a favor that they asked for. | That the cards show this, and put each condition in the right words. |
-| Anyone who has come out can be asked. Until the tale is won, a bargain, a move and sitting out each take effect: a newcomer joins at the tail, whoever loses a favor leaves, and the rest keep their favors and their order. After that, the line and the book can't change. | That each button and drag makes the right move. |
-| A helper lets go exactly when one of their own conditions is broken, judged by who holds whom and who has what. The turnip comes up exactly when nobody lets go and the strengths of those in the line add up to at least its weight. | That each generated apology comes with the condition that its giver is in the line. |
+| Until the tale is won, anyone who has come out can be asked, and a bargain, a move and sitting out each take effect: a newcomer joins at the tail, whoever loses a favor leaves, and the rest keep their favors and their order. After that, the line and the book can't change. | That each button and drag makes the right move. |
+| A helper lets go exactly when one of their own conditions is broken, judged by who holds whom and who has what. The turnip comes up exactly when nobody lets go and the strengths of those in the line add up to at least its weight. | That each apology comes with the condition that its giver is in the line, which is tested for all 29,997 families. |
 | Making a family never panics, and every family has a line of its own helpers, on their own terms, that pulls up the turnip. Everyone comes out after enough pulls, and following the hints wins from any tale at all. | That families are the size that was asked for, that it takes no more than 28 hints, the hints' wording, and that the page has a button for each. |
 | Supper has exactly one seat for everyone in the family, with the favor that they had in the line. | Everything that's drawn, and the saving and paging. |
 
-**A saved tale is checked as it's loaded,** against the rules above about families, lines and pulls. If it breaks one, it's set aside for a fresh tale. If only its names do, they go back to Mama and Pip, and the tale is kept. Nothing checks that a saved family is the one that its number gives.
+**A saved tale is checked as it's loaded,** against the proved rules above about families, lines and pulls. If it breaks one, it's set aside for a fresh tale, with no message. If only its names do, they go back to Mama and Pip, and the tale is kept. Nothing checks that a saved family is the one that its number gives, so one that's edited by hand can have an apology that counts while its giver sits out.
 
 Only whole names are compared. So a reader may be called Dot, Pop or Honey, and that word may then be heard elsewhere in the refrain too. A name that borrows a look-alike letter from another alphabet counts as a different name.
 
-The tests listen to a fake voice, and nobody has yet heard the real one. The printed layout has been looked at, but has no test.
+The tests listen to a fake voice, and nobody has yet heard the real one. A printout's words are tested, but not how they fall on the sheets. In landscape, a long line's page can run on to a second sheet.
 
 ## The code
 
