@@ -1,5 +1,5 @@
-import test_tabs { css, role, wait }
-import ./play { open_small_tale, pull, recruit, teller, win }
+import test_tabs { css, open_tab, role, wait }
+import ./play { open_ready_to_win, open_small_tale, pull, recruit, teller, win }
 
 with test_tabs
 
@@ -94,4 +94,39 @@ test "Enter in the family's number begins that tale, with the names that were ty
   tab.type("Family number", "42")
   tab.press("enter")
   expect teller(tab).starts_with("Mama and Ada grew a turnip")
+}
+
+test "a finished book outlasts Enter, and only gives way to Begin anyway" {
+  tab = open_ready_to_win()
+  pull(tab)
+  tab.click("To supper!")
+  book = tab.texts(css(".leaf"))
+  tab.click("New tale")
+  tab.type("Family number", "42")
+  tab.press("enter")
+  expect tab.is_visible("Begin anyway") and tab.is_focused("Keep this tale")
+  tab.press("enter")
+  expect not tab.is_visible("Begin anyway") and tab.value("Family number") == "42"
+  tab.click("Cancel")
+  tab.reload()
+  tab.click("To supper!")
+  expect tab.texts(css(".leaf")) == book
+
+  tab.click("New tale")
+  tab.type("Family number", "42")
+  tab.click("Begin")
+  tab.click("Begin anyway")
+  expect teller(tab).ends_with("Give it a pull!")
+  tab.click("New tale")
+  expect tab.has_text(role(:dialog), "of family 42,")
+  tab.click("Begin")
+  expect tab.count(css("dialog[open]")) == 0
+}
+
+test "Begin asks once another tab has pulled, though the form was opened before" {
+  first = open_tab("/")
+  first.click("New tale")
+  pull(open_tab("/"))
+  first.click("Begin")
+  expect first.is_visible("Begin anyway")
 }

@@ -48,3 +48,16 @@ pub fn win(tab: BrowserTab) {
   recruit(tab, "the mouse", "the cheese")
   pull(tab)
 }
+
+// Opens the page for the first time, on family 529, and plays until one more pull would win.
+pub fn open_ready_to_win() -> BrowserTab {
+  tab = open_tab("/")
+  for _ in 0..3 { pull(tab) }
+  recruit(tab, "the donkey", "the honey pot")
+  recruit(tab, "Granny Dot", "the sticky bun")
+  recruit(tab, "Cousin Fig", "the kite")
+  recruit(tab, "the mouse", "the cheese")
+  recruit(tab, "Uncle Boris", "the seashell")
+  recruit(tab, "Cousin Tilly", "a sorry from Granny Dot")
+  tab
+}
