@@ -1,5 +1,6 @@
 import icons { Icon }
 import site
+import widgets/dialog
 import widgets/tooltips
 import ./book { Book }
 import ./cards { Cards }
@@ -22,6 +23,11 @@ claim before recital.begin(texts) {
 
 // The voice only speaks in a recital.
 claim never uses Voice.say except [recital.begin, recital.toggle_voice]
+
+// A tale that has had a pull is only replaced once the player has agreed to that.
+claim before game.begin(_, _, _) {
+  game.has_had_a_pull returned false or dialog.confirm returned true
+}
 
 const config = site.Config { base: "./" }
 

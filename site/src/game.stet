@@ -43,6 +43,12 @@ fn fresh(family_number: FamilyNumber, turnip: TurnipSize, called: Names) -> Save
   }
 }
 
+// It looks at the save itself, which another tab may have changed without this one hearing yet.
+pub fn has_had_a_pull() -> Bool {
+  @store.read_again()
+  not @tale.attempts.is_empty()
+}
+
 pub fn begin(family_number: FamilyNumber, turnip: TurnipSize, called: Names) {
   interrupt()
   @store.set(fresh(family_number, turnip, called))

@@ -1,7 +1,8 @@
 import json
-import test_tabs { BrowserTab, css }
+import random { Rng }
+import test_tabs { BrowserTab, css, open_tab, wait }
 import ./line { Line }
-import ./play { open_small_tale, pull, recruit, win }
+import ./play { open_small_tale, pull, recruit, teller, win }
 import ./samples { deal, line_of, small_family, sorry }
 
 with test_tabs
@@ -75,4 +76,54 @@ test "saved names that clash give way to the usual ones, and the tale is kept" {
   recruit(tab, "Granny Dot", "the sticky bun")
   reload_edited(tab, `"parent":"Mama","child":"Pip"`, saved)
   expect tab.texts(css(".verses b")) == ["Granny Dot", child, parent]
+}
+
+fn saved_tale(tab: BrowserTab) -> Tale {
+  saved = json.try_decode<Saved>(tab.stored(:local, "turnip") else "")
+  saved?.tale else panic("there's no saved tale")
+}
+
+// The buttons are read off the screen, so that one that's added later gets pressed too.
+fn press_anything_but(tab: BrowserTab, spared: Str, edit rng: Rng) {
+  labels = tab.screen().split('[').list()[1..].map(rest => Text(rest.cut(']').0))
+  buttons =
+    labels.filter(it => it != spared and not it.contains(", ") and not it.starts_with("Move "))
+  match rng.below(10) {
+    0 => tab.press(["enter", "space", "escape"][rng.below(3)])
+    1 if buttons.has("Begin") => tab.press_in("Family number", "enter")
+    2 => wait(2s)
+    else => tab.click(rng.choice(buttons) else panic("there's nothing to press"))
+  }
+}
+
+test "nothing but Begin anyway loses a pull, whatever is pressed in either of two tabs" {
+  set_time_limit(2m)
+  tabs = [open_small_tale(), open_tab("/")]
+  if each(true, false) { win(tabs[0]) }
+  var rng = random.new(each(0..6))
+  for _ in 0..100 {
+    before = saved_tale(tabs[0])
+    press_anything_but(tabs[rng.below(2)], "Begin anyway", edit rng)
+    after = saved_tale(tabs[0])
+    expect after.attempts.first_items(before.attempts.size) == before.attempts
+    expect before.attempts.is_empty() or after.family == before.family
+  }
+}
+
+test "Begin asks about a pull that this tab hasn't heard of, or that couldn't be saved" {
+  tab = open_small_tale()
+  if each(true, false) {
+    elsewhere = open_tab("/", browser: "other")
+    pull(elsewhere)
+    tab.store(:local, "turnip", elsewhere.stored(:local, "turnip"), is_heard: false)
+  } else {
+    tab.set_storage_full(true)
+    pull(tab)
+  }
+
+  tab.click("New tale")
+  tab.click("Begin")
+  tab.click("Keep this tale")
+  tab.click("Cancel")
+  expect teller(tab).starts_with("They pulled with a strength of 4")
 }
