@@ -23,6 +23,7 @@ It's written in Stet, whose pages are experimental. It has only been tried in Ch
 - Until then any bargain can be changed, and there's no limit on pulls, so nobody can lose.
 - The refrain runs from the tail to the turnip. It tells a grudge by what it's about ("a jammy coat"), so that nobody is named twice. Two grudges about the same treat are told as one.
 - The book leaves out a pull that only repeats the one before. Supper includes those who didn't pull. Printing stops the reading.
+- If the tale has had a pull, in any tab, Begin asks before it replaces it. "Keep this tale" or Escape goes back to the form. A pull counts from when it's saved, which is as its refrain starts.
 - A reader's name can't be blank, or be anyone else's. Case, spaces, common punctuation, invisible characters and how a letter is encoded make no difference, but accents do.
 
 ## What's proved, and what's only tested
@@ -37,6 +38,7 @@ It's written in Stet, whose pages are experimental. It has only been tried in Ch
 | Until the tale is won, anyone who has come out can be asked, and a bargain, a move and sitting out each take effect: a newcomer joins at the tail, whoever loses a favor leaves, and the rest keep their favors and their order. After that, the line and the book can't change. | That each button and drag makes the right move. |
 | A helper lets go exactly when one of their own conditions is broken, judged by who holds whom and who has what. The turnip comes up exactly when nobody lets go and the strengths of those in the line add up to at least its weight. | That each apology comes with the condition that its giver is in the line, which is tested for all 29,997 families. |
 | Making a family never panics, and every family has a line of its own helpers, on their own terms, that pulls up the turnip. Everyone comes out after enough pulls, and following the hints wins from any tale at all. | That families are the size that was asked for, that it takes no more than 28 hints, the hints' wording, and that the page has a button for each. |
+| A new tale is only begun after the page has found no pull in the old one, or the player has said yes to a question, given the same model. | Finding the pull, the question's words and buttons, and that nothing else that's pressed loses a pull. |
 | Supper has exactly one seat for everyone in the family, with the favor that they had in the line. | Everything that's drawn, and the saving and paging. |
 
 **A saved tale is checked as it's loaded,** against the proved rules above about families, lines and pulls. If it breaks one, it's set aside for a fresh tale, with no message. If only its names do, they go back to Mama and Pip, and the tale is kept. Nothing checks that a saved family is the one that its number gives, so one that's edited by hand can have an apology that counts while its giver sits out.

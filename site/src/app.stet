@@ -52,6 +52,7 @@ view Page() {
       }
     </main>
     if @is_choosing { <NewTale on.close={@is_choosing = false}/> }
+    <dialog.ConfirmDialog/>
     <tooltips.Tooltips/>
   </div>
 }

@@ -100,14 +100,15 @@ test "a printout ends where the book does, so that no blank sheet follows" {
   expect last.y + last.height == whole.y + whole.height
 }
 
-test "a page that's printed while it's being read has no line marked" {
+test "a page that's printed while it's being read has no line marked, and the tale is kept" {
   set_time_limit(2m)
   tab = open_long_tale()
+  before = tab.stored(:local, "turnip")
   tab.click("To supper!")
   tab.click("Read this page")
   expect tab.count(css(".reciting")) == 1
   if each(true, false) { tab.set_printing(true) } else { tab.click("Print") }
-  expect tab.count(css(".reciting")) == 0
+  expect tab.count(css(".reciting")) == 0 and tab.stored(:local, "turnip") == before
 }
 
 test "a printout is every page's words and nothing else, whichever page is being read" {

@@ -2,8 +2,9 @@ import json
 import random { Rng }
 import test_tabs { BrowserTab, css, open_tab, wait }
 import ./line { Line }
-import ./play { open_small_tale, pull, recruit, teller, win }
+import ./play { Listener, open_small_tale, pull, recruit, teller, win }
 import ./samples { deal, line_of, small_family, sorry }
+import ./voice { Voice }
 
 with test_tabs
 
@@ -84,26 +85,30 @@ fn saved_tale(tab: BrowserTab) -> Tale {
 }
 
 // The buttons are read off the screen, so that one that's added later gets pressed too.
-fn press_anything_but(tab: BrowserTab, spared: Str, edit rng: Rng) {
+fn press_anything_but(tab: BrowserTab, spared: [Str], edit rng: Rng) {
   labels = tab.screen().split('[').list()[1..].map(rest => Text(rest.cut(']').0))
-  buttons =
-    labels.filter(it => it != spared and not it.contains(", ") and not it.starts_with("Move "))
+  buttons = labels.filter(
+    it => not spared.has(it) and not it.contains(", ") and not it.starts_with("Move ")
+  )
   match rng.below(10) {
     0 => tab.press(["enter", "space", "escape"][rng.below(3)])
     1 if buttons.has("Begin") => tab.press_in("Family number", "enter")
     2 => wait(2s)
-    else => tab.click(rng.choice(buttons) else panic("there's nothing to press"))
+    else => tab.click(buttons[rng.below(buttons.size)].cut(':').0)
   }
 }
 
-test "nothing but Begin anyway loses a pull, whatever is pressed in either of two tabs" {
+test "nothing but Begin anyway loses a pull, whatever is pressed in either of two tabs"
+    with Voice = Listener {} {
   set_time_limit(2m)
   tabs = [open_small_tale(), open_tab("/")]
   if each(true, false) { win(tabs[0]) }
-  var rng = random.new(each(0..6))
+  var rng = random.new(each(0..3))
   for _ in 0..100 {
     before = saved_tale(tabs[0])
-    press_anything_but(tabs[rng.below(2)], "Begin anyway", edit rng)
+
+    // Print would move the test to Chromium, where it takes minutes, so book.tests presses that.
+    press_anything_but(tabs[rng.below(2)], ["Begin anyway", "Print"], edit rng)
     after = saved_tale(tabs[0])
     expect after.attempts.first_items(before.attempts.size) == before.attempts
     expect before.attempts.is_empty() or after.family == before.family

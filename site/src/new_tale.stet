@@ -13,9 +13,23 @@ pub view NewTale(on.close) {
 
   live chosen = Names.typed(@parent, @child)
 
-  fn begin() {
-    game.begin(@number else return, @size, @chosen else return)
-    on.close()
+  action begin() {
+    skip if running
+
+    (family_number, called) = (@number else return, @chosen else return)
+    if game.has_had_a_pull() {
+      is_agreed = await dialog.confirm(
+        "Replace this tale?",
+        detail: "Its pulls and its book will be gone for good.",
+        accept: "Begin anyway",
+        decline: "Keep this tale",
+        is_destructive: true,
+      )
+      if not is_agreed { return }
+    }
+
+    game.begin(family_number, @size, called)
+    await on.close()
   }
 
   fn rename() {

@@ -13,6 +13,7 @@ test "a new tale has the names, the size and the family that were chosen" {
   tab.click("Gigantic")
   tab.type("Family number", "42")
   tab.click("Begin")
+  tab.click("Begin anyway")
   expect teller(tab)
     == "Papa and Zoë grew a turnip for supper. It grew and it grew, until it was gigantic. Give it a pull!"
   expect tab.is_visible("9 more to come. Pull to bring them out!")
@@ -93,6 +94,7 @@ test "Enter in the family's number begins that tale, with the names that were ty
   tab.type("The child", "Ada")
   tab.type("Family number", "42")
   tab.press("enter")
+  tab.click("Begin anyway")
   expect teller(tab).starts_with("Mama and Ada grew a turnip")
 }
 
@@ -129,4 +131,34 @@ test "Begin asks once another tab has pulled, though the form was opened before"
   pull(open_tab("/"))
   first.click("Begin")
   expect first.is_visible("Begin anyway")
+}
+
+test "keeping the tale returns to the form as it was filled in" {
+  tab = open_small_tale()
+  pull(tab)
+  before = tab.stored(:local, "turnip")
+  tab.click("New tale")
+  tab.type("The child", "Ada")
+  tab.click("Gigantic")
+  tab.type("Family number", "42")
+  tab.click("Begin")
+  if each(true, false) { tab.click("Keep this tale") } else { tab.press("escape") }
+  expect tab.count(css("dialog[open]")) == 1 and tab.is_focused("Begin")
+  expect tab.value("The child") == "Ada" and tab.value("Family number") == "42"
+  expect tab.is_checked("Gigantic") and tab.stored(:local, "turnip") == before
+}
+
+test "the second half of a double click on Begin can't land on Begin anyway" {
+  set_time_limit(2m)
+  tab = open_small_tale()
+  pull(tab)
+  tab.click("New tale")
+  for (width, height) in [(360, 640), (390, 844), (740, 360), (768, 1024), (1280, 800)] {
+    tab.resize(width, height)
+    tab.click("Begin")
+    wait(1s)
+    expect not tab.bounding_box("Begin anyway")
+      .overlaps(tab.bounding_box(css(".new-tale .primary")))
+    tab.click("Keep this tale")
+  }
 }

@@ -4,7 +4,16 @@ import test_tabs { BrowserTab, css, open_tab, wait }
 import ./generate { TurnipSize, make_family }
 import ./samples { small_family }
 import ./tale { Tale }
+import ./voice { Voice }
 import ./winnable { follow_hints }
+
+pub data Listener { is_stuck: Bool = false }
+
+pub Listener is Voice {
+  fn say(self, _text: Str) {}
+  fn is_speaking(self) -> Bool { @is_stuck }
+  fn hush(self) {}
+}
 
 // Opens the page on the hand-made family, whose every answer can be worked out by hand.
 pub fn open_small_tale() -> BrowserTab { open_tale(Tale(small_family()), :big) }

@@ -1,13 +1,5 @@
 import test_tabs { css, wait }
-import ./play { open_small_tale, pull, recruit, teller, win }
-
-type Listener { is_stuck: Bool = false }
-
-Listener is Voice {
-  fn say(self, _text: Str) {}
-  fn is_speaking(self) -> Bool { @is_stuck }
-  fn hush(self) {}
-}
+import ./play { Listener, open_small_tale, pull, recruit, teller, win }
 
 test "a pull is followed by each verse in turn, in silence" with test_tabs, Voice = Listener {} {
   tab = open_small_tale()

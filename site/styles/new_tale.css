@@ -1,4 +1,5 @@
-.new-tale {
+.new-tale,
+dialog.confirm {
   border: 2px solid var(--ink);
   background: var(--page);
   color: var(--ink);
