@@ -162,3 +162,23 @@ test "the second half of a double click on Begin can't land on Begin anyway" {
     tab.click("Keep this tale")
   }
 }
+
+test "a name of up to 20 characters is whole in the refrain, and a longer one is refused uncut" {
+  too_long = "A name can have up to 20 characters."
+  tab = open_tab("/")
+  for name in ["Grandma Rosie", "Great-Grandma Hattie"] {
+    tab.click("New tale")
+    tab.type("The grown-up", name)
+    expect not tab.is_visible(too_long)
+    tab.click("Only change the names")
+    tab.reload()
+    expect tab.texts(css(".verses li"))[1]
+      == "holding on to {name}, who had planted a seed that was ever so wee,"
+  }
+
+  tab.click("New tale")
+  tab.type("The grown-up", "Great-Grandma Harriet")
+  expect tab.value("The grown-up") == "Great-Grandma Harriet"
+  expect tab.texts(role(:alert)) == [too_long]
+  expect tab.is_disabled("Begin") and tab.is_disabled("Only change the names")
+}
