@@ -1,5 +1,5 @@
 import test_tabs { css, open_tab, wait }
-import ./play { open_small_tale, pull, recruit, teller, win }
+import ./play { open_small_tale, pull, recruit, rename, teller, win }
 
 with test_tabs
 
@@ -71,6 +71,24 @@ test "the garden and the book fit a phone" {
   tab.click("To supper!")
   wait(1s)
   expect not tab.overflows_horizontally(css("html"))
+}
+
+test "on a phone, the widest names don't run off the edge of any words" {
+  set_time_limit(2m)
+  words = css("html, .teller, .helper, .verses p, .leaf h2, .caption, .guests li")
+  tab = open_small_tale()
+  tab.resize(360, 740)
+  rename(tab, "W".repeat(20), "🐻".repeat(20))
+  expect tab.texts(css(".verses b")) == ["🐻".repeat(20), "W".repeat(20)]
+  rename(tab, "🐻".repeat(20), "W".repeat(20))
+  expect not tab.overflows_horizontally(words)
+  win(tab)
+  tab.click("To supper!")
+  for page in 0..5 {
+    tab.click(if page == 0 { "Read from the start" } else { "Turn the page" })
+    wait(1s)
+    expect not tab.overflows_horizontally(words) and not tab.overflows_horizontally(css(".open"))
+  }
 }
 
 test "a toddler can't break it" {

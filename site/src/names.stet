@@ -40,7 +40,8 @@ pub fn Names.new() -> Names {
 
 pub fn Names.typed(parent_text: Str, child_text: Str) -> Names? {
   spec wanted = (unicode.trim(parent_text), unicode.trim(child_text))
-  claim (result is not none) == tell_everyone_apart(wanted.0, wanted.1)
+  spec are_short = unicode.grapheme_count(wanted.0) <= 20 and unicode.grapheme_count(wanted.1) <= 20
+  claim (result is not none) == (are_short and tell_everyone_apart(wanted.0, wanted.1))
   claim if result is some(names) { names.parent == wanted.0 and names.child == wanted.1 }
 
   (parent, child) = (unicode.trim(parent_text), unicode.trim(child_text))

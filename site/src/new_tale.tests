@@ -182,3 +182,25 @@ test "a name of up to 20 characters is whole in the refrain, and a longer one is
   expect tab.texts(role(:alert)) == [too_long]
   expect tab.is_disabled("Begin") and tab.is_disabled("Only change the names")
 }
+
+test "whatever is typed or pasted stays whole, and is taken just if it has up to 20 characters" {
+  set_time_limit(2m)
+  field = each("The grown-up", "The child")
+  is_pasted = each(true, false)
+  tab = open_tab("/")
+
+  // Each is one character to a reader, however many bytes or code points it has.
+  for character in ["W", "Ж", "明", "E\u{308}", "🐻", "👩‍👧"] {
+    for length in [1, 13, 20, 21, 60] {
+      name = character.repeat(length)
+      tab.click("New tale")
+      tab.type(field, "")
+      if is_pasted { tab.paste(field, "  {name} ") } else { tab.type(field, "  {name} ") }
+      expect tab.value(field) == "  {name} "
+      expect tab.is_visible("A name can have up to 20 characters.") == (length > 20)
+      expect tab.is_disabled("Begin") == (length > 20)
+      tab.click(if length > 20 { "Cancel" } else { "Only change the names" })
+      expect tab.texts(css(".verses b")).has(name) == (length <= 20)
+    }
+  }
+}

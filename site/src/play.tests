@@ -39,6 +39,13 @@ pub fn pull(tab: BrowserTab) {
   tab.click("Skip")
 }
 
+pub fn rename(tab: BrowserTab, parent: Str, child: Str) {
+  tab.click("New tale")
+  tab.type("The grown-up", parent)
+  tab.type("The child", child)
+  tab.click("Only change the names")
+}
+
 pub fn teller(tab: BrowserTab) -> Text { tab.texts(css(".teller")).join("") }
 
 pub fn recruit(tab: BrowserTab, name: Str, favor: Str) {

@@ -1,5 +1,5 @@
 import test_tabs { css, wait }
-import ./play { Listener, open_small_tale, pull, recruit, teller, win }
+import ./play { Listener, open_small_tale, pull, recruit, rename, teller, win }
 
 test "a pull is followed by each verse in turn, in silence" with test_tabs, Voice = Listener {} {
   tab = open_small_tale()
@@ -92,9 +92,8 @@ test "every page of the book is read just as it's printed, with the readers' own
     with test_tabs, Voice = Listener {} {
   tab = open_small_tale()
   win(tab)
-  tab.click("New tale")
-  tab.type("The child", "Zoë")
-  tab.click("Only change the names")
+  child = each("Zoë", "Maximiliana Wilhelma")
+  rename(tab, "Great-Grandma Hattie", child)
   tab.click("Voice")
   tab.click("Recite it")
   var printed = tab.texts(css(".verses li"))
@@ -106,7 +105,8 @@ test "every page of the book is read just as it's printed, with the readers' own
     wait(2m)
   }
 
-  expect printed.count(passage => passage.contains("Zoë")) == 6
+  expect printed.count(passage => passage.contains(child)) == 6
+  expect printed.count(passage => passage.contains("Great-Grandma Hattie")) == 6
   expect Voice.say.calls.size == printed.size
   for i, passage in printed {
     expect Voice.say.calls[i].args.text.replace("\n", " ") == passage
