@@ -7,7 +7,7 @@ A picture-book puzzle to play with a child. Talk a quarrelsome family into one t
 3. **Arrange** the line, by dragging in the picture or with the arrows on the cards, until nobody grumbles. **Hint** gives one step at a time.
 4. When the turnip is up, go **to supper**. Your pulls are now a book to read or print.
 
-**Voice** reads aloud, if the browser has a voice. **New tale** takes your own names, of up to 12 letters, a size of turnip and a family's number. The browser saves one tale, so beginning another replaces it and its book.
+**Voice** reads aloud, if the browser has a voice. **New tale** takes your own names, of up to 20 characters, a size of turnip and a family's number. The browser saves one tale, so beginning another replaces it and its book.
 
     stet run --watch    # serves it on port 8080
     stet test           # runs the tests, some of them in Chromium
@@ -24,6 +24,7 @@ It's written in Stet, whose pages are experimental. It has only been tried in Ch
 - The refrain runs from the tail to the turnip. It tells a grudge by what it's about ("a jammy coat"), so that nobody is named twice. Two grudges about the same treat are told as one.
 - The book leaves out a pull that only repeats the one before. Supper includes those who didn't pull. Printing stops the reading.
 - If the tale has had a pull, in any tab, Begin asks before it replaces it. "Keep this tale" or Escape goes back to the form. A pull counts from when it's saved, which is as its refrain starts.
+- A reader's name can have up to 20 characters, not counting spaces at either end. A letter with its accents is one, and so is an emoji. A longer name is refused in the form, and is never cut. One that's already in a save is kept.
 - A reader's name can't be blank, or be anyone else's. Case, spaces, common punctuation, invisible characters and how a letter is encoded make no difference, but accents do.
 
 ## What's proved, and what's only tested
@@ -33,7 +34,7 @@ It's written in Stet, whose pages are experimental. It has only been tried in Ch
 | The refrain's text has one verse for each member of the line, from the tail, and then the closing couplet. A verse has that member's name, each of their own grudges once, the rhyme for their own favor, and nothing else. | The wording of each grudge, apology and couplet and of the readers' two rhymes, the adding of a verse's last comma, and that none of the phrases has one of the cast's names in it. |
 | A treat's name, its rhyme and its line for supper each mention that treat and no other. | That the treats' verses rhyme, and that a guest gets the line for their own treat. The rest of those words are mostly unchecked. |
 | The book has a cover, each pull that isn't a repeat, in order, and supper. What's read for a pull is the refrain of the line as it stood then, and its caption. Every recital is of a whole refrain or a whole page, given Stet's experimental model of pages. | That it's the current line or the open page that's recited, that the voice says each passage in turn, that the page prints the same words, and the captions' wording. |
-| Nobody shares a name, and neither reader's is blank, whether it was typed or loaded. No other name is refused. | Which spellings count as the same name, or as blank. |
+| Nobody shares a name, and neither reader's is blank, whether it was typed or loaded. A typed name of over 20 characters is refused too. Any other is taken whole, but for the spaces at its ends. | Which spellings count as the same name, or as blank, how characters are counted, and that the form passes on all that was typed. |
 | Nobody stands in two places, no favor is promised twice, and a family lists each helper and each of their terms once. Every helper in the line, or in one of the book's pulls, had come out, has been asked, and has a favor that they asked for. | That the cards show this, and put each condition in the right words. |
 | Until the tale is won, anyone who has come out can be asked, and a bargain, a move and sitting out each take effect: a newcomer joins at the tail, whoever loses a favor leaves, and the rest keep their favors and their order. After that, the line and the book can't change. | That each button and drag makes the right move. |
 | A helper lets go exactly when one of their own conditions is broken, judged by who holds whom and who has what. The turnip comes up exactly when nobody lets go and the strengths of those in the line add up to at least its weight. | That each apology comes with the condition that its giver is in the line, which is tested for all 29,997 families. |

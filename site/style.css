@@ -50,6 +50,14 @@ body,
   padding: 0 24px 48px;
 }
 
+/* A reader's name may be wider than a phone, and has to be whole wherever it's in the words. */
+.teller,
+.demands,
+.verses,
+.guests,
+.caption,
+.cover { overflow-wrap: anywhere; }
+
 .masthead {
   display: flex;
   align-items: center;

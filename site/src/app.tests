@@ -78,9 +78,8 @@ test "on a phone, the widest names don't run off the edge of any words" {
   words = css("html, .teller, .helper, .verses p, .leaf h2, .caption, .guests li")
   tab = open_small_tale()
   tab.resize(360, 740)
-  rename(tab, "W".repeat(20), "🐻".repeat(20))
-  expect tab.texts(css(".verses b")) == ["🐻".repeat(20), "W".repeat(20)]
   rename(tab, "🐻".repeat(20), "W".repeat(20))
+  expect tab.texts(css(".verses b")) == ["W".repeat(20), "🐻".repeat(20)]
   expect not tab.overflows_horizontally(words)
   win(tab)
   tab.click("To supper!")

@@ -67,6 +67,7 @@ test "a saved tale is set aside just when someone was asked before they came out
 test "saved names that clash give way to the usual ones, and the tale is kept" {
   (saved, child, parent) = each(
     (`"parent":"Papa","child":"Ada"`, "Ada", "Papa"),
+    (`"parent":"Great-Grandma Harriet","child":"Ada"`, "Ada", "Great-Grandma Harriet"),
     (`"parent":"Mama","child":"Mama"`, "Pip", "Mama"),
     (`"child":"Mama"`, "Pip", "Mama"),
     (`"parent":"Granny  Dot","child":"Ada"`, "Pip", "Mama"),

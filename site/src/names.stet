@@ -3,8 +3,7 @@ import json { Json }
 import unicode
 import ./cast { Who }
 
-// This is as many letters as fit on a place card.
-pub const longest_name = 12
+pub const longest_name = 20
 
 pub type Names { pub readonly parent: Text, pub readonly child: Text }
   claim tell_everyone_apart(@parent, @child)
@@ -30,18 +29,32 @@ pub Names is StandIn {
   fn from_stand_in(take saved: SavedNames) -> Names? {
     claim result is not none
 
-    Names.typed(saved.parent, saved.child) else Names()
+    Names.told_apart(saved.parent, saved.child) else Names()
   }
 }
 
 pub fn Names.new() -> Names {
-  Names.typed(Who.parent.title, Who.child.title) else panic("two of the cast share a name")
+  Names.told_apart(Who.parent.title, Who.child.title) else panic("two of the cast share a name")
 }
 
 pub fn Names.typed(parent_text: Str, child_text: Str) -> Names? {
   spec wanted = (unicode.trim(parent_text), unicode.trim(child_text))
   spec are_short = unicode.grapheme_count(wanted.0) <= 20 and unicode.grapheme_count(wanted.1) <= 20
   claim (result is not none) == (are_short and tell_everyone_apart(wanted.0, wanted.1))
+  claim if result is some(names) { names.parent == wanted.0 and names.child == wanted.1 }
+
+  if is_too_long(parent_text) or is_too_long(child_text) { return none }
+  Names.told_apart(parent_text, child_text)
+}
+
+// A character is what a reader sees as one, such as a letter with its accent.
+pub fn is_too_long(typed: Str) -> Bool {
+  unicode.grapheme_count(unicode.trim(typed)) > longest_name
+}
+
+fn Names.told_apart(parent_text: Str, child_text: Str) -> Names? {
+  spec wanted = (unicode.trim(parent_text), unicode.trim(child_text))
+  claim (result is not none) == tell_everyone_apart(wanted.0, wanted.1)
   claim if result is some(names) { names.parent == wanted.0 and names.child == wanted.1 }
 
   (parent, child) = (unicode.trim(parent_text), unicode.trim(child_text))

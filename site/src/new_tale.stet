@@ -3,7 +3,7 @@ import widgets/dialog { Dialog }
 import ./art/garden { Turnip }
 import ./game
 import ./generate { FamilyNumber, TurnipSize, last_family_number }
-import ./names { Names, capitalized, longest_name }
+import ./names { Names, capitalized, is_too_long, longest_name }
 
 pub view NewTale(on.close) {
   var parent = game.names.parent
@@ -43,10 +43,12 @@ pub view NewTale(on.close) {
     // The names are outside the form, so that no key in them can submit it. Someone who only came
     // to change a name would lose their tale.
     <div class="readers">
-      <label>"The grown-up" <input maxlength={longest_name} value={edit @parent}/></label>
-      <label>"The child" <input maxlength={longest_name} value={edit @child}/></label>
+      <label>"The grown-up" <input value={edit @parent}/></label>
+      <label>"The child" <input value={edit @child}/></label>
     </div>
-    if @chosen is none {
+    if is_too_long(@parent) or is_too_long(@child) {
+      <p class="danger" role="alert">"A name can have up to {longest_name} characters."</p>
+    } else if @chosen is none {
       <p class="danger" role="alert">"Each needs a name that nobody else in the story has."</p>
     }
     <form on.submit={begin()}>
