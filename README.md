@@ -11,6 +11,7 @@ A picture-book puzzle to play with a child. Talk a quarrelsome family into one t
 
     stet run --watch    # serves it on port 8080
     stet test           # runs the tests, some of them in Chromium
+    stet test --scripts # also runs test/, which measures the built site in Chromium
     stet prove          # proves the claims
 
 It's written in Stet, whose pages are experimental. It has only been tried in Chromium.
@@ -24,6 +25,7 @@ It's written in Stet, whose pages are experimental. It has only been tried in Ch
 - The refrain runs from the tail to the turnip. It tells a grudge by what it's about ("a jammy coat"), so that nobody is named twice. Two grudges about the same treat are told as one.
 - The book leaves out a pull that only repeats the one before. Supper includes those who didn't pull. Printing stops the reading.
 - If the tale has had a pull, in any tab, Begin asks before it replaces it. "Keep this tale" or Escape goes back to the form. A pull counts from when it's saved, which is as its refrain starts.
+- In a window of 360 pixels or more, every name in a picture is in type of at least 10 pixels, and none touches another. Where they're crowded they take turns on two rows. A reader's name that needs more than two lines ends in an ellipsis, but only in a picture.
 - A reader's name can have up to 20 characters, not counting spaces at either end. A letter with its accents is one, and so is an emoji. A longer name is refused in the form, and is never cut. One that's already in a save is kept.
 - A reader's name can't be blank, or be anyone else's. Case, spaces, common punctuation, invisible characters and how a letter is encoded make no difference, but accents do.
 

@@ -38,6 +38,18 @@ body,
   stroke-linejoin: round;
 }
 
+/* A name in a picture has two lines, and then an ellipsis, which only a reader's can reach. */
+.name {
+  display: -webkit-box;
+  -webkit-box-orient: vertical;
+  -webkit-line-clamp: 2;
+  overflow: hidden;
+  overflow-wrap: break-word;
+  font-weight: 700;
+  line-height: 1.15;
+  text-align: center;
+}
+
 .portrait {
   flex: none;
   border-radius: 50%;

@@ -15,7 +15,7 @@ test "supper seats everyone with their own favor, and the cow who was never aske
   tab = open_small_tale()
   win(tab)
   tab.click("To supper!")
-  expect tab.texts(css(".feast text"))
+  expect tab.texts(css(".feast .name"))
     == ["The mouse", "Cousin Fig", "The goat", "Granny Dot", "Pip", "Mama", "The cow"]
   expect tab.count(css(".feast .figure")) == 7 and tab.count(css(".feast .prop")) == 4
   expect tab.attribute(css(".feast [data-who=fig] .prop"), "data-favor") == "kite"

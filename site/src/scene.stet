@@ -65,7 +65,10 @@ pub view Helpers(tableau: Tableau) {
 pub view Place(tableau: Tableau, who: Who) {
   live is_sulking = tableau.family.lets_go(who, tableau.line)
 
-  <div class="place" class.reciting={tableau.spotlight == who}>
+  // Where the names take turns on two rows, the parent's is on the lower, clear of the turnip.
+  live is_lower = tableau.line.everyone().find(who) is some(place) and place % 2 == 0
+
+  <div class="place" class.lower={@is_lower} class.reciting={tableau.spotlight == who}>
     <svg class="drawing" viewBox="-50 -230 100 230" aria-hidden="true">
       <g class={if @is_sulking { "sulker" } else { "lean puller" }}>
         <Figure
@@ -77,7 +80,7 @@ pub view Place(tableau: Tableau, who: Who) {
         />
       </g>
     </svg>
-    <span class="tag" class.cross={@is_sulking}>{tableau.names.heading(who)}</span>
+    <span class="name tag" class.cross={@is_sulking}>{tableau.names.heading(who)}</span>
   </div>
 }
 

@@ -25,7 +25,7 @@ test "on a phone, each name in a line of nine and at a supper for eleven has roo
   rename(tab, "Great-Grandma Hattie", "Maximiliana Wilhelma")
   expect_legible(tab, ".garden .scene", ".tag", 9)
   tab.click("To supper!")
-  expect_legible(tab, ".feast", "text", 11)
+  expect_legible(tab, ".feast", ".name", 11)
   tab.click("Previous page")
   expect_legible(tab, ".open .scene", ".tag", 9)
 }

@@ -14,8 +14,40 @@
 }
 
 .feast {
+  container-type: inline-size;
+  position: relative;
+}
+
+.feast svg {
   display: block;
   width: 100%;
+}
+
+.more-cloth { display: none; }
+
+/* --x and --y are a seat's place in the drawing, and its card may reach this far to either side. */
+.place-card {
+  --unit: calc(100cqw / 1240);
+  --reach: calc(var(--seat-width) / 2);
+  position: absolute;
+  top: calc((var(--y) + 45) * var(--unit));
+  right: calc(max(0, 620 - var(--x) - var(--reach)) * var(--unit) + 2px);
+  left: calc(max(0, 620 + var(--x) - var(--reach)) * var(--unit) + 2px);
+  font-size: max(10px, 16 * var(--unit));
+}
+
+/* The cards take turns on two rows, and the dishes move down a deeper table to make room. */
+@container (width < 660px) {
+  .feast svg { aspect-ratio: 1240 / 740; }
+  .more-cloth { display: inline; }
+  .dishes { transform: translateY(200px); }
+  .place-card { --reach: var(--seat-width); }
+
+  .place-card:nth-of-type(even) {
+    --drop: calc(2.4em + 34 * var(--unit));
+    padding-top: var(--drop);
+    background: linear-gradient(#c9b48f 0 0) top / 1px var(--drop) no-repeat;
+  }
 }
 
 .leaf .guests,
@@ -53,7 +85,11 @@
   background: #fde9a9;
 }
 
-.leaf .scene { aspect-ratio: 3; }
+.leaf .scene {
+  width: 100%;
+  min-height: 170px;
+  aspect-ratio: 3;
+}
 
 .book .actions {
   flex-wrap: wrap;

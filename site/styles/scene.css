@@ -14,9 +14,14 @@
   );
 }
 
-/* --unit is one unit of the drawings. It shrinks as the line grows, so that everyone fits. */
+/* --unit is one unit of the drawings. It shrinks as the line grows, so that everyone fits.
+   Names stop shrinking at 10px. Once a place is too narrow for one, --crowded jumps from 0 to 1px,
+   and they take turns on two rows, with more earth under the drawings to hold them. */
 .stage {
-  --unit: min(100cqh / 380, 100cqw / (var(--people) * 100 + 380));
+  --fitted-unit: min(100cqh / 380, 100cqw / (var(--people) * 100 + 380));
+  --crowded: clamp(0px, (56px - 100 * var(--fitted-unit)) * 10000, 1px);
+  --unit: min(var(--fitted-unit), (100cqh - 66 * var(--crowded)) / 290);
+  --more-earth: max(0px, 66 * var(--crowded) - 90 * var(--unit));
   --lean: 6deg;
   position: relative;
   isolation: isolate;
@@ -24,7 +29,8 @@
   align-items: flex-end;
   justify-content: center;
   height: 100%;
-  padding-left: calc(80 * var(--unit));
+  padding: 0 0 var(--more-earth) calc(80 * var(--unit));
+  box-shadow: inset 0 calc(-1px - var(--more-earth)) #77523c;
 }
 
 .stage svg {
@@ -36,7 +42,7 @@
 .backdrop {
   position: absolute;
   z-index: -2;
-  bottom: 0;
+  bottom: var(--more-earth);
   left: calc(50% - 1400 * var(--unit));
   width: calc(2800 * var(--unit));
 }
@@ -77,9 +83,10 @@
   inset: 0;
   width: 100%;
   min-width: 0;
-  height: 100%;
+  height: calc(100% + var(--more-earth));
   margin: 0;
-  padding: calc(310 * var(--unit) - 12px) calc(50 * var(--unit) - 9px) calc(10 * var(--unit));
+  padding: calc(316 * var(--unit) + var(--more-earth) - 12px) calc(50 * var(--unit) - 9px)
+    calc(4 * var(--unit));
   overflow: hidden;
   color: #d9bfa5;
 }
@@ -87,6 +94,7 @@
 .helpers .sortable-handle:is(:hover, :focus-visible) { background-color: #fff3; }
 
 .place {
+  position: relative;
   flex: none;
   width: calc(100 * var(--unit));
   height: calc(320 * var(--unit));
@@ -95,18 +103,31 @@
 .place svg { pointer-events: none; }
 
 .tag {
-  display: block;
   width: min-content;
   min-width: 76%;
-  margin: calc(15 * var(--unit)) 0 0 50%;
+  max-width: calc(100% + min(100%, 100 * var(--crowded)) - 4px);
+  margin: calc(15 * var(--unit) - 2 * var(--crowded)) 0 0 50%;
   translate: -50%;
-  padding: 0.15em 0.1em;
+  padding: 0 0.1em;
   border-radius: 0.4em;
   color: var(--page);
-  font-size: calc(18 * var(--unit));
-  font-weight: 700;
-  line-height: 1;
-  text-align: center;
+  font-size: max(10px, 18 * var(--unit));
+}
+
+/* A reader's name may have any number of words, so it doesn't get a line for each. */
+.stage > .place .tag { width: max-content; }
+
+.lower .tag { margin-top: calc(15 * var(--unit) + 23 * var(--crowded)); }
+
+/* A thread leads down between the upper names to a lower one. */
+.place.lower::after {
+  content: "";
+  position: absolute;
+  top: calc(245 * var(--unit));
+  left: calc(50% - 0.5px);
+  width: 1px;
+  height: calc(21 * var(--crowded));
+  background: #b79a80;
 }
 
 .tag.cross { background: var(--temper); }

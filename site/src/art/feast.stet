@@ -9,45 +9,42 @@ const table_y = 440.0
 const table_half_width = 650.0
 const table_half_depth = 150.0
 
+const cloth: Literal = "#fdf0d5"
+
+// The place cards lie over the drawing, so that their type needn't shrink with it.
 pub view Feast(seats: [Seat], names: Names) {
   live spacing = 1160.0 / F64(seats.size)
 
-  <svg
-    class="feast"
-    viewBox="-620 0 1240 540"
-    role="img"
-    aria-label="At supper: {names.listed(seats.map(seat => seat.who))}"
-  >
-    <Evening/>
-    <g class="drawing">
-      for i, seat in seats {
-        <g transform={position(i, @spacing)}><Guest seat={seat} is_cheering={i % 2 == 0}/></g>
-      }
-      <ellipse cy={table_y} rx={table_half_width} ry={table_half_depth} fill="#fdf0d5"/>
-      <ellipse
-        cy="490"
-        rx="520"
-        ry="100"
-        fill="#f7d9b5"
-        stroke={red}
-        stroke-width="5"
-        stroke-dasharray="1 13"
-      />
-      for i, seat in seats {
-        <g transform={position(i, @spacing)}><Setting name={names.heading(seat.who)}/></g>
-      }
-      <g transform="translate(0 420)"><Tureen/></g>
-      for side in [-1, 1] {
-        <g transform="scale({side} 1) translate(250 490)"><BreadAndCandle/></g>
-      }
-    </g>
-  </svg>
+  <div class="feast" role="img" aria-label="At supper: {names.listed(seats.map(seat => seat.who))}">
+    <svg viewBox="-620 0 1240 540" preserveAspectRatio="xMidYMin">
+      <Evening/>
+      <g class="drawing">
+        for i, seat in seats {
+          (x, y) = position(i, @spacing)
+          <g transform="translate({x} {y})"><Guest seat={seat} is_cheering={i % 2 == 0}/></g>
+        }
+        <ellipse cy={table_y} rx={table_half_width} ry={table_half_depth} fill={cloth}/>
+        <path class="more-cloth" d="M-660 {table_y}h1320v320h-1320z" fill={cloth} stroke="none"/>
+        for i, seat in seats {
+          (x, y) = position(i, @spacing)
+          <g transform="translate({x} {y})"><Bowl/></g>
+        }
+        <g class="dishes"><Dishes/></g>
+      </g>
+    </svg>
+    for i, seat in seats {
+      (x, y) = position(i, @spacing)
+      <div class="place-card" style.--x={x} style.--y={y} style.--seat-width={@spacing}>
+        <span class="name">{names.heading(seat.who)}</span>
+      </div>
+    }
+  </div>
 }
 
-fn position(seat: Int, spacing: F64) -> Text {
+fn position(seat: Int, spacing: F64) -> (F64, F64) {
   x = (F64(seat) + 0.5) * spacing - 580.0
   across = x / table_half_width
-  "translate({x} {table_y - table_half_depth * (1.0 - across * across).sqrt()})"
+  (x, table_y - table_half_depth * (1.0 - across * across).sqrt())
 }
 
 view Evening() {
@@ -81,19 +78,25 @@ view Guest(seat: Seat, is_cheering: Bool) {
   </g>
 }
 
-view Setting(name: Str) {
+view Bowl() {
   <path d="M-25 16q2 24 25 24t25 -24z" fill={blue}/>
   <ellipse cy="16" rx="25" ry="7" fill="#f6d98b"/>
-  <text
-    y="60"
-    text-anchor="middle"
-    font-size="16"
-    font-weight="700"
-    fill="currentColor"
-    stroke="none"
-  >
-    {name}
-  </text>
+}
+
+view Dishes() {
+  <ellipse
+    cy="490"
+    rx="520"
+    ry="100"
+    fill="#f7d9b5"
+    stroke={red}
+    stroke-width="5"
+    stroke-dasharray="1 13"
+  />
+  <g transform="translate(0 420)"><Tureen/></g>
+  for side in [-1, 1] {
+    <g transform="scale({side} 1) translate(250 490)"><BreadAndCandle/></g>
+  }
 }
 
 // The soup is served in the turnip itself.
