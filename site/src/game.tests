@@ -133,3 +133,23 @@ test "Begin asks about a pull that this tab hasn't heard of, or that couldn't be
   tab.click("Cancel")
   expect teller(tab).starts_with("They pulled with a strength of 4")
 }
+
+const apology = "We couldn’t read your saved tale, so here is a fresh one."
+
+test "a damaged save is owned up to until the next pull, and a first visit has no such message" {
+  tab = open_tab("/")
+  expect not tab.is_visible(apology)
+  pull(tab)
+  if each(true, false) {
+    reload_edited(tab, `"weight":21`, `"weight":99`)
+  } else {
+    tab.store(:local, "turnip", `{`)
+    tab.reload()
+  }
+
+  expect tab.is_visible(apology) and teller(tab).ends_with("Give it a pull!")
+  pull(tab)
+  expect not tab.is_visible(apology)
+  tab.reload()
+  expect not tab.is_visible(apology) and tab.is_visible("Hint")
+}
