@@ -8,6 +8,8 @@ import ./voice { Voice }
 
 with test_tabs
 
+const apology = "We couldn’t read your saved tale, so here is a fresh one."
+
 fn reload_edited(tab: BrowserTab, from: Str, to: Str) {
   saved = tab.stored(:local, "turnip") else panic("nothing was saved")
   expect saved.contains(from)
@@ -78,6 +80,7 @@ test "saved names that clash give way to the usual ones, and the tale is kept" {
   recruit(tab, "Granny Dot", "the sticky bun")
   reload_edited(tab, `"parent":"Mama","child":"Pip"`, saved)
   expect tab.texts(css(".verses b")) == ["Granny Dot", child, parent]
+  expect not tab.is_visible(apology)
 }
 
 fn saved_tale(tab: BrowserTab) -> Tale {
@@ -134,8 +137,6 @@ test "Begin asks about a pull that this tab hasn't heard of, or that couldn't be
   expect teller(tab).starts_with("They pulled with a strength of 4")
 }
 
-const apology = "We couldn’t read your saved tale, so here is a fresh one."
-
 test "a damaged save is owned up to until the next pull, and a first visit has no such message" {
   tab = open_tab("/")
   expect not tab.is_visible(apology)
@@ -152,4 +153,67 @@ test "a damaged save is owned up to until the next pull, and a first visit has n
   expect not tab.is_visible(apology)
   tab.reload()
   expect not tab.is_visible(apology) and tab.is_visible("Hint")
+}
+
+test "whichever byte of a save is lost, the tale is either kept or said to be gone" {
+  set_time_limit(2m)
+  tab = open_small_tale()
+  pull(tab)
+  saved = tab.stored(:local, "turnip") else panic("nothing was saved")
+  is_cut_off = each(true, false)
+  for at in 0..saved.size by 23 {
+    tab.store(
+      :local,
+      "turnip",
+      if is_cut_off { saved[..at] } else { saved[..at] + saved[at + 1..] },
+    )
+    tab.reload()
+    expect tab.is_visible(apology) == (tab.texts(css(".gauge")) == ["Strength 4 of 21"])
+  }
+}
+
+test "only a pull or a new tale ends the message about a damaged save, in every tab" {
+  (tab, other) = (open_small_tale(), open_tab("/"))
+  tab.store(:local, "turnip", "")
+  tab.reload()
+  match each("recite", "rename", "abandon the form") {
+    "recite" => tab.click("Recite it")
+    "rename" => play.rename(tab, "Papa", "Ada")
+    else => {
+      tab.click("New tale")
+      tab.click("Cancel")
+    }
+  }
+
+  expect tab.is_visible(apology) and other.is_visible(apology)
+  tab.reload()
+  expect tab.is_visible(apology)
+  if each(true, false) {
+    pull(tab)
+  } else {
+    // This is the very family that stood in for the lost one.
+    tab.click("New tale")
+    tab.type("Family number", "529")
+    tab.click("Begin")
+  }
+
+  expect not tab.is_visible(apology) and not other.is_visible(apology)
+  tab.reload()
+  expect not tab.is_visible(apology)
+}
+
+test "the message about a damaged save ends even if nothing more can be saved" {
+  tab = open_small_tale()
+  tab.store(:local, "turnip", `{`)
+  tab.reload()
+  tab.set_storage_full(true)
+  expect tab.is_visible(apology)
+  if each(true, false) {
+    pull(tab)
+  } else {
+    tab.click("New tale")
+    tab.click("Begin")
+  }
+
+  expect not tab.is_visible(apology)
 }
