@@ -44,7 +44,7 @@ It's written in Stet, whose pages are experimental. It has only been tried in Ch
 | A new tale is only begun after the page has found no pull in the old one, or the player has said yes to a question, given the same model. | Finding the pull, the question's words and buttons, and that nothing else that's pressed loses a pull. |
 | Supper has exactly one seat for everyone in the family, with the favor that they had in the line. | Everything that's drawn, and the saving and paging. |
 
-**A saved tale is checked as it's loaded,** against the proved rules above about families, lines and pulls. If it breaks one, it's set aside for a fresh tale, with no message. If only its names do, they go back to Mama and Pip, and the tale is kept. Nothing checks that a saved family is the one that its number gives, so one that's edited by hand can have an apology that counts while its giver sits out.
+**A saved tale is checked as it's loaded,** against the proved rules above about families, lines and pulls. If it breaks one or can't be read at all, it's set aside for a fresh tale, and the page says so until the next pull or new tale. If only its names clash, they go back to Mama and Pip, with no message, and the tale is kept. Nothing checks that a saved family is the one that its number gives, so one that's edited by hand can have an apology that counts while its giver sits out.
 
 Only whole names are compared. So a reader may be called Dot, Pop or Honey, and that word may then be heard elsewhere in the refrain too. A name that borrows a look-alike letter from another alphabet counts as a different name.
 

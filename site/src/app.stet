@@ -41,6 +41,11 @@ view Page() {
       <button on.click={@is_choosing = true}>"New tale"</button>
     </header>
     <main>
+      if game.was_tale_lost {
+        <p class="alert warning" role="alert">
+          "We couldn’t read your saved tale, so here is a fresh one."
+        </p>
+      }
       if game.is_book_open {
         <Book/>
       } else {

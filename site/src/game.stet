@@ -11,15 +11,22 @@ import ./recital
 import ./refrain { ending, recitation, refrain }
 import ./tale { Tale }
 
-data Saved is Json { number: FamilyNumber, size: TurnipSize, names: Names, tale: Tale }
+data Saved is Json {
+  number: FamilyNumber,
+  size: TurnipSize,
+  names: Names,
+  tale: Tale,
+  // The page made this tale up, since it had no save that it could read.
+  is_stand_in: Bool = false,
+}
 
 const heave_time = 1500ms
 
 // A first visit meets this family, in which Granny won't hold a cousin's coat.
 const first_family = 529
 
-live store =
-  storage.slot("turnip", fresh(first_family, :enormous, Names()), on.outside_change: interrupt())
+live store = storage.slot("turnip", stand_in(), on.outside_change: interrupt())
+live is_first_visit = @store.found is none and not @store.is_unreadable
 
 // Something for the storyteller to say about the latest move, until the next one.
 var remark: Text? = none
@@ -32,7 +39,15 @@ pub live size = @store.value.size
 pub live verses = refrain(@tale.family, @tale.line, @names)
 pub live couplet = ending(@tale.outcome())
 pub live is_book_open = @wants_book and @tale.is_won()
+
+pub live was_tale_lost =
+  @store.value.is_stand_in and not @is_first_visit and @tale.attempts.is_empty()
+
 pub live telling = @remark else narration.tell(@tale, @names, @size)
+
+fn stand_in() -> Saved {
+  Saved { ..fresh(first_family, :enormous, Names()), is_stand_in: true }
+}
 
 fn fresh(family_number: FamilyNumber, turnip: TurnipSize, called: Names) -> Saved {
   Saved {
@@ -56,7 +71,13 @@ pub fn begin(family_number: FamilyNumber, turnip: TurnipSize, called: Names) {
 
 pub fn rename(called: Names) {
   move_on()
-  @store.change(it => it.names = called)
+
+  // Once it's saved, a first visit's tale mustn't pass for one that replaced a damaged save.
+  is_first = @is_first_visit
+  @store.change(it => {
+    it.names = called
+    if is_first { it.is_stand_in = false }
+  })
 }
 
 // The tale has been replaced, here or in another tab, so a pull that's under way is called off.

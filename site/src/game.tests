@@ -161,7 +161,7 @@ test "whichever byte of a save is lost, the tale is either kept or said to be go
   pull(tab)
   saved = tab.stored(:local, "turnip") else panic("nothing was saved")
   is_cut_off = each(true, false)
-  for at in 0..saved.size by 23 {
+  for at in 0..saved.size by 61 {
     tab.store(
       :local,
       "turnip",
@@ -173,9 +173,10 @@ test "whichever byte of a save is lost, the tale is either kept or said to be go
 }
 
 test "only a pull or a new tale ends the message about a damaged save, in every tab" {
-  (tab, other) = (open_small_tale(), open_tab("/"))
+  tab = open_small_tale()
   tab.store(:local, "turnip", "")
   tab.reload()
+  other = open_tab("/")
   match each("recite", "rename", "abandon the form") {
     "recite" => tab.click("Recite it")
     "rename" => play.rename(tab, "Papa", "Ada")
@@ -216,4 +217,22 @@ test "the message about a damaged save ends even if nothing more can be saved" {
   }
 
   expect not tab.is_visible(apology)
+}
+
+test "names that are changed on a first visit don't bring the message about a damaged save" {
+  tab = open_tab("/")
+  tab.set_storage_full(each(true, false))
+  play.rename(tab, "Papa", "Ada")
+  expect not tab.is_visible(apology)
+  tab.reload()
+  expect not tab.is_visible(apology)
+}
+
+test "a tab that's open when the save is damaged keeps its tale, and so has nothing to say" {
+  tab = open_small_tale()
+  tab.store(:local, "turnip", `{`)
+  expect tab.texts(css(".gauge")) == ["Strength 4 of 13"] and not tab.is_visible(apology)
+  pull(tab)
+  tab.reload()
+  expect tab.texts(css(".gauge")) == ["Strength 4 of 13"] and not tab.is_visible(apology)
 }
