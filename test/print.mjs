@@ -5,9 +5,9 @@ import { withPage } from "./support/browser.mjs";
 
 const papers = { Letter: [8.5, 11], A4: [8.27, 11.69] };
 
-// Prints as a print dialog that was left on landscape would, and gives each sheet's shape.
-async function print(page, [paperWidth, paperHeight]) {
-  const options = { paperWidth, paperHeight, landscape: true, preferCSSPageSize: true };
+// Prints as a print dialog that was left on these settings would, and gives each sheet's shape.
+async function print(page, [paperWidth, paperHeight], landscape) {
+  const options = { paperWidth, paperHeight, landscape, preferCSSPageSize: true };
   const pdf = atob((await page.send("Page.printToPDF", options)).data);
   const boxes = [...pdf.matchAll(/\/MediaBox \[0 0 ([\d.]+) ([\d.]+)\]/g)];
   return boxes.map(([, width, height]) => (+width < +height ? "portrait" : "landscape"));
@@ -18,10 +18,37 @@ async function checkBook(page, title, saved, pages) {
   await page.use("To supper!");
   assert.equal(await page.run(() => document.querySelectorAll(".leaf").length), pages);
   for (const [name, paper] of Object.entries(papers)) {
-    assert.deepEqual(await print(page, paper), Array(pages).fill("portrait"), `${title}, on ${name}`);
+    for (const landscape of [false, true]) {
+      const sheets = await print(page, paper, landscape);
+      assert.deepEqual(sheets, Array(pages).fill("portrait"), `${title}, on ${name}: ${sheets}`);
+    }
   }
+}
+
+// There's a page for each length of line, and no family has longer ones. Every helper has two long
+// grudges, the most that anyone is dealt, and they all let go, which makes the longest caption.
+async function longestTale(page) {
+  const saved = await page.wonTale(1, "Gigantic", (answer) => {
+    const shuffled = [1, 3, 5, 0, 2, 4, 6].map((place) => answer[place]);
+    return shuffled.map((_, last) => shuffled.slice(0, last + 1));
+  });
+  const { family } = saved.tale;
+  const line = family.winning_line.bargains.map((bargain) => bargain.who);
+  family.demands = line.flatMap((who, place) => [
+    { who, condition: { next_to: line[place - 1] ?? "child" } },
+    { who, condition: { wont_be_held_by: "dog" } },
+  ]);
+  return saved;
 }
 
 await withPage(async (page) => {
   await checkBook(page, "A line of nine", await page.wonTale(1, "Gigantic"), 4);
+
+  const longest = await longestTale(page);
+  for (const names of [
+    { parent: "Great-Grandma Hattie", child: "Maximiliana Wilhelma" },
+    { parent: "🐻".repeat(20), child: "W".repeat(20) },
+  ]) {
+    await checkBook(page, `The longest pages, with ${names.child}`, { ...longest, names }, 11);
+  }
 });
