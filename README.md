@@ -25,6 +25,7 @@ It's written in Stet, whose pages are experimental. It has only been tried in Ch
 - The refrain runs from the tail to the turnip. It tells a grudge by what it's about ("a jammy coat"), so that nobody is named twice. Two grudges about the same treat are told as one.
 - The book leaves out a pull that only repeats the one before. Supper includes those who didn't pull. Printing stops the reading.
 - If the tale has had a pull, in any tab, Begin asks before it replaces it. "Keep this tale" or Escape goes back to the form. A pull counts from when it's saved, which is as its refrain starts.
+- The book asks to be printed in portrait, and each page takes one sheet of Letter or A4. A line of seven or more is printed in smaller type.
 - In a window of 360 pixels or more, every name in a picture is in type of at least 10 pixels, and none touches another. Where they're crowded they take turns on two rows. A reader's name that needs more than two lines ends in an ellipsis, but only in a picture.
 - A reader's name can have up to 20 characters, not counting spaces at either end. A letter with its accents is one, and so is an emoji. A longer name is refused in the form, and is never cut. One that's already in a save is kept.
 - A reader's name can't be blank, or be anyone else's. Case, spaces, common punctuation, invisible characters and how a letter is encoded make no difference, but accents do.
@@ -48,7 +49,7 @@ It's written in Stet, whose pages are experimental. It has only been tried in Ch
 
 Only whole names are compared. So a reader may be called Dot, Pop or Honey, and that word may then be heard elsewhere in the refrain too. A name that borrows a look-alike letter from another alphabet counts as a different name.
 
-The tests listen to a fake voice, and nobody has yet heard the real one. A printout's words are tested, but not how they fall on the sheets. In landscape, a long line's page can run on to a second sheet.
+The tests listen to a fake voice, and nobody has yet heard the real one. A printout's words are tested, and its sheets are counted in a PDF from Chromium. That and the names in the pictures are only measured in the fonts of the machine that runs the tests.
 
 ## The code
 

@@ -157,7 +157,11 @@
 
 @keyframes turn-page { from { transform: perspective(2400px) rotateY(24deg); opacity: 0.3; } }
 
+@page book { size: portrait; }
+
 @media print {
+  .book { page: book; }
+
   html,
   body,
   body .sheet { background: none; }
@@ -175,4 +179,11 @@
 
   .leaf + .leaf { break-before: page; }
   .leaf * { animation: none !important; }
+
+  /* A line of seven or more gets smaller type, or its page might not fit a sheet. */
+  .leaf:has(.couplet:nth-child(n + 8)) {
+    font-size: 0.82rem;
+
+    .caption { font-size: 1rem; }
+  }
 }
