@@ -41,7 +41,33 @@ async function longestTale(page) {
   return saved;
 }
 
+// This book's first two pulls have pages that are short enough to share a sheet of A4.
+async function shortPagedTale(page) {
+  const pull = async () => {
+    await page.use("Pull!");
+    await page.use("Skip");
+  };
+  const recruit = async (name, favor) => {
+    await page.use(`Ask ${name}`);
+    await page.use(`Give ${name} ${favor}`);
+  };
+
+  await page.open(null);
+  await pull();
+  await recruit("the donkey", "the honey pot");
+  await pull();
+  await pull();
+  await recruit("Granny Dot", "the sticky bun");
+  await recruit("Cousin Fig", "the kite");
+  await recruit("the mouse", "the cheese");
+  await recruit("Uncle Boris", "the seashell");
+  await recruit("Cousin Tilly", "a sorry from Granny Dot");
+  await pull();
+  return page.saved();
+}
+
 await withPage(async (page) => {
+  await checkBook(page, "Short pages", await shortPagedTale(page), 5);
   await checkBook(page, "A line of nine", await page.wonTale(1, "Gigantic"), 4);
 
   const longest = await longestTale(page);

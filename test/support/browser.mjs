@@ -112,6 +112,10 @@ class Page {
     await this.send("Page.navigate", { url: this.address });
   }
 
+  saved() {
+    return this.run(() => JSON.parse(localStorage.turnip));
+  }
+
   // The save of a family that's been won. Five pulls bring everyone out, and then it has a pull for
   // each line that `linesFor` makes from the winning bargains, and the pull that wins.
   async wonTale(number, size, linesFor = () => []) {
@@ -120,7 +124,7 @@ class Page {
     await this.use(size);
     await this.use("Family number", `${number}`);
     await this.use("Begin");
-    const saved = await this.run(() => JSON.parse(localStorage.turnip));
+    const saved = await this.saved();
     const { family } = saved.tale;
     const answer = family.winning_line.bargains;
     const lines = [[], [], [], [], [], ...linesFor(answer), answer];
