@@ -1,5 +1,5 @@
-import test_tabs { BrowserTab, css, wait }
-import ./play { open_small_tale, pull, recruit }
+import test_tabs { BrowserTab, becomes_true, css, open_tab, wait }
+import ./play { open_ready_to_win, open_small_tale, pull, recruit, teller }
 
 with test_tabs
 
@@ -30,4 +30,55 @@ test "the keys move a helper too, and Escape puts them back" {
   tab.press(last_key)
   wait(1s)
   expect tab.texts(css(".verses b"))[0] == tail
+}
+
+fn phase(tab: BrowserTab) -> Text { tab.attribute(css(".stage"), "data-phase") else "" }
+
+fn wait_to_hear(tab: BrowserTab, words: Str) {
+  expect becomes_true(1m, () => teller(tab).starts_with(words))
+}
+
+test "the turnip stays in the ground until the closing couplet, and is up all through Recite it" {
+  set_time_limit(2m)
+  tab = open_ready_to_win()
+  tab.click("Pull!")
+  for (verse, name) in [
+    ("There was Cousin Tilly", "Cousin Tilly"),
+    ("holding on to Mama", "Mama"),
+  ] {
+    wait_to_hear(tab, verse)
+    expect phase(tab) == "heaving" and not tab.is_visible("POP!")
+    expect tab.texts(css(".reciting .tag")) == [name]
+  }
+
+  wait_to_hear(tab, "holding on to the turnip. A-one, two, three!")
+  expect phase(tab) == "pulled_up" and tab.is_visible("POP!")
+  tab.click("Recite it")
+  always(() => phase(tab) == "pulled_up", () => wait_to_hear(tab, "All 8 of them"))
+}
+
+test "Skip or a reload in the first verse shows the turnip up, and the tale won" {
+  tab = open_ready_to_win()
+  tab.click("Pull!")
+  wait_to_hear(tab, "There was Cousin Tilly")
+  expect not tab.is_visible("POP!") and tab.is_visible("To supper!")
+  if each(true, false) { tab.click("Skip") } else { tab.reload() }
+  expect phase(tab) == "pulled_up" and tab.is_visible("POP!") and tab.is_visible("To supper!")
+}
+
+test "Stuck! waits for the couplet, and never shows if the line has changed by then" {
+  tab = open_tab("/")
+  tab.click("Pull!")
+  wait_to_hear(tab, "There was Pip")
+  expect not tab.is_visible("Stuck!")
+  if each(true, false) {
+    wait_to_hear(tab, "holding on to the turnip.")
+    expect tab.is_visible("Stuck!")
+  } else {
+    recruit(tab, "the donkey", "the honey pot")
+    expect tab.texts(css(".tag")) == ["The donkey", "Pip", "Mama"]
+    always(() => phase(tab) == "ready" and not tab.is_visible("Stuck!"), () => wait(30s))
+    tab.reload()
+    expect tab.is_visible("Hint") and tab.count(css(".helper")) == 3
+  }
 }
