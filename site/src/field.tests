@@ -1,5 +1,6 @@
 import test_tabs { BrowserTab, becomes_true, css, open_tab, wait }
-import ./play { open_ready_to_win, open_small_tale, pull, recruit, teller }
+import ./play { Listener, open_ready_to_win, open_small_tale, pull, recruit, teller }
+import ./voice { Voice }
 
 with test_tabs
 
@@ -81,4 +82,63 @@ test "Stuck! waits for the couplet, and never shows if the line has changed by t
     tab.reload()
     expect tab.is_visible("Hint") and tab.count(css(".helper")) == 3
   }
+}
+
+// Stops just short of a pull that ends in this phase.
+fn open_before(result: Str) -> BrowserTab {
+  tab = open_small_tale()
+  pull(tab)
+  pull(tab)
+  recruit(tab, "Granny Dot", "the sticky bun")
+  if result != "stuck" { recruit(tab, "the goat", "a sorry from Cousin Fig") }
+  if result == "pulled_up" {
+    recruit(tab, "Cousin Fig", "the kite")
+    recruit(tab, "the mouse", "the cheese")
+  }
+
+  tab
+}
+
+test "at every moment the line heaves until the couplet, and from then on the result shows"
+    with Voice = Listener { is_stuck: true } {
+  set_time_limit(2m)
+  result = each("stuck", "tumbled", "pulled_up")
+  tab = open_before(result)
+
+  // This voice is slow, so the couplet comes three times later than it does in silence.
+  if each(true, false) { tab.click("Voice") }
+  tab.click("Pull!")
+  couplet = "holding on to the turnip."
+  always(
+    () => phase(tab) == if teller(tab).starts_with(couplet) { result } else { "heaving" },
+    () => {
+      expect becomes_true(2m, () => teller(tab).starts_with(couplet))
+    },
+  )
+
+  always(() => phase(tab) == result, () => wait(20s))
+}
+
+test "any other recital leaves the result in its picture, even if it cuts in on a pull's" {
+  set_time_limit(2m)
+  tab = open_before("pulled_up")
+  tab.click("Pull!")
+  wait_to_hear(tab, "There was the mouse")
+  if each(true, false) {
+    tab.click("Recite it")
+  } else {
+    for button in ["To supper!", "Previous page", "Read this page"] { tab.click(button) }
+  }
+
+  expect tab.count(css(".verses .reciting")) == 1
+  always(() => tab.texts(css(".noise")) == ["POP!"], () => wait(1m))
+}
+
+test "the line is still moving late in the refrain" {
+  set_time_limit(2m)
+  tab = open_tab("/")
+  tab.click("Pull!")
+  wait_to_hear(tab, "holding on to Mama")
+  before = tab.bounding_box(css(".turnip"))
+  expect becomes_true(1s, () => tab.bounding_box(css(".turnip")) != before)
 }
