@@ -23,6 +23,7 @@ It's written in Stet, whose pages are experimental. It has only been tried in Ch
 - If anyone lets go, the whole line tumbles. Otherwise the turnip comes up if their strength adds up to its weight.
 - Until then any bargain can be changed, and there's no limit on pulls, so nobody can lose.
 - The refrain runs from the tail to the turnip. It tells a grudge by what it's about ("a jammy coat"), so that nobody is named twice. Two grudges about the same treat are told as one.
+- After a pull, the picture shows the line heaving until the closing couplet, and then the result. Only the picture waits. Skip, a reload, a change of names or "Recite it" ends that refrain, and shows the result at once, as another tab does.
 - The book leaves out a pull that only repeats the one before. Supper includes those who didn't pull. Printing stops the reading.
 - If the tale has had a pull, in any tab, Begin asks before it replaces it. "Keep this tale" or Escape goes back to the form. A pull counts from when it's saved, which is as its refrain starts.
 - The book asks to be printed in portrait, and each page takes one sheet of Letter or A4. A line of seven or more is printed in smaller type.

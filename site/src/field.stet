@@ -11,7 +11,7 @@ live tableau = Tableau {
   family: game.tale.family,
   line: game.tale.line,
   names: game.names,
-  phase: if game.pull.running { :heaving } else { phase_after(game.tale.outcome()) },
+  phase: if game.is_heaving { :heaving } else { phase_after(game.tale.outcome()) },
   pulls: game.tale.attempts.size,
   spotlight: @verse?.who,
 }

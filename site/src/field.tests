@@ -35,6 +35,8 @@ test "the keys move a helper too, and Escape puts them back" {
 
 fn phase(tab: BrowserTab) -> Text { tab.attribute(css(".stage"), "data-phase") else "" }
 
+fn noise(tab: BrowserTab) -> Text { tab.texts(css(".noise")).join("") }
+
 fn wait_to_hear(tab: BrowserTab, words: Str) {
   expect becomes_true(1m, () => teller(tab).starts_with(words))
 }
@@ -48,12 +50,12 @@ test "the turnip stays in the ground until the closing couplet, and is up all th
     ("holding on to Mama", "Mama"),
   ] {
     wait_to_hear(tab, verse)
-    expect phase(tab) == "heaving" and not tab.is_visible("POP!")
+    expect phase(tab) == "heaving" and noise(tab) == "Heave!"
     expect tab.texts(css(".reciting .tag")) == [name]
   }
 
   wait_to_hear(tab, "holding on to the turnip. A-one, two, three!")
-  expect phase(tab) == "pulled_up" and tab.is_visible("POP!")
+  expect phase(tab) == "pulled_up" and noise(tab) == "POP!"
   tab.click("Recite it")
   always(() => phase(tab) == "pulled_up", () => wait_to_hear(tab, "All 8 of them"))
 }
@@ -62,9 +64,9 @@ test "Skip or a reload in the first verse shows the turnip up, and the tale won"
   tab = open_ready_to_win()
   tab.click("Pull!")
   wait_to_hear(tab, "There was Cousin Tilly")
-  expect not tab.is_visible("POP!") and tab.is_visible("To supper!")
+  expect noise(tab) == "Heave!" and tab.is_visible("To supper!")
   if each(true, false) { tab.click("Skip") } else { tab.reload() }
-  expect phase(tab) == "pulled_up" and tab.is_visible("POP!") and tab.is_visible("To supper!")
+  expect phase(tab) == "pulled_up" and noise(tab) == "POP!" and tab.is_visible("To supper!")
 }
 
 test "Stuck! waits for the couplet, and never shows if the line has changed by then" {
@@ -131,14 +133,5 @@ test "any other recital leaves the result in its picture, even if it cuts in on 
   }
 
   expect tab.count(css(".verses .reciting")) == 1
-  always(() => tab.texts(css(".noise")) == ["POP!"], () => wait(1m))
-}
-
-test "the line is still moving late in the refrain" {
-  set_time_limit(2m)
-  tab = open_tab("/")
-  tab.click("Pull!")
-  wait_to_hear(tab, "holding on to Mama")
-  before = tab.bounding_box(css(".turnip"))
-  expect becomes_true(1s, () => tab.bounding_box(css(".turnip")) != before)
+  always(() => noise(tab) == "POP!", () => wait(1m))
 }

@@ -32,6 +32,9 @@ live is_first_visit = @store.found is none and not @store.is_unreadable
 var remark: Text? = none
 var wants_book = false
 
+// Whether the latest recital is the one that a pull began.
+var is_telling_pull = false
+
 pub live tale = @store.value.tale
 pub live names = @store.value.names
 pub live number = @store.value.number
@@ -39,6 +42,10 @@ pub live size = @store.value.size
 pub live verses = refrain(@tale.family, @tale.line, @names)
 pub live couplet = ending(@tale.outcome())
 pub live is_book_open = @wants_book and @tale.is_won()
+
+// A pull is saved before its refrain, but the picture keeps the result back until the couplet.
+pub live is_heaving = pull.running
+  or (@is_telling_pull and recital.reading is some(position) and position < @verses.size)
 
 pub live was_tale_lost =
   @store.value.is_stand_in and not @is_first_visit and @tale.attempts.is_empty()
@@ -90,10 +97,12 @@ fn interrupt() {
 fn move_on() {
   @remark = none
   @wants_book = false
+  @is_telling_pull = false
   recital.stop()
 }
 
 pub fn recite() {
+  @is_telling_pull = false
   recital.begin(recitation(@tale.family, @tale.line, @names, @tale.outcome()))
 }
 
@@ -142,4 +151,5 @@ pub action pull() {
   @remark = none
   @store.change(it => it.tale.pull())
   recite()
+  @is_telling_pull = true
 }

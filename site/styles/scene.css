@@ -158,8 +158,8 @@
 .lean .head { transform: skewX(calc(-1 * var(--lean))) rotate(calc(-1 * var(--lean))); }
 .sulker .head { animation: shake-head 2.4s infinite; }
 
-[data-phase="heaving"] { animation: heave 0.5s ease-in-out 3; }
-[data-phase="heaving"] .turnip { animation: budge 0.5s ease-in-out 3; }
+[data-phase="heaving"] { animation: heave 0.5s ease-in-out infinite; }
+[data-phase="heaving"] .turnip { animation: budge 0.5s ease-in-out infinite; }
 
 [data-phase="tumbled"],
 [data-phase="pulled_up"] { --lean: 0deg; }
