@@ -7,7 +7,7 @@ A picture-book puzzle to play with a child. Talk a quarrelsome family into one t
 3. **Arrange** the line, by dragging in the picture or with the arrows on the cards, until nobody grumbles. **Hint** gives one step at a time.
 4. When the turnip is up, go **to supper**. Your pulls are now a book to read or print.
 
-**Voice** reads aloud, if the browser has a voice. **New tale** takes your own names, of up to 20 characters, a size of turnip and a family's number. The browser saves one tale, so beginning another replaces it and its book.
+**Voice** reads aloud, if the browser has a voice. **New tale** takes your own names, of up to 20 characters, a size of turnip and a family's number. The browser saves one tale, so it asks before another replaces one that has had a pull.
 
     stet run --watch    # serves it on port 8080
     stet test           # runs the tests, some of them in Chromium
@@ -44,17 +44,17 @@ It's written in Stet, whose pages are experimental. It has only been tried in Ch
 | A helper lets go exactly when one of their own conditions is broken, judged by who holds whom and who has what. The turnip comes up exactly when nobody lets go and the strengths of those in the line add up to at least its weight. | That each apology comes with the condition that its giver is in the line, which is tested for all 29,997 families. |
 | Making a family never panics, and every family has a line of its own helpers, on their own terms, that pulls up the turnip. Everyone comes out after enough pulls, and following the hints wins from any tale at all. | That families are the size that was asked for, that it takes no more than 28 hints, the hints' wording, and that the page has a button for each. |
 | A new tale is only begun after the page has found no pull in the old one, or the player has said yes to a question, given the same model. | Finding the pull, the question's words and buttons, and that nothing else that's pressed loses a pull. |
-| Supper has exactly one seat for everyone in the family, with the favor that they had in the line. | Everything that's drawn, and the saving and paging. |
+| Supper has exactly one seat for everyone in the family, with the favor that they had in the line. | Everything that's drawn, and when, and the saving, paging and printing. |
 
 **A saved tale is checked as it's loaded,** against the proved rules above about families, lines and pulls. If it breaks one or can't be read at all, it's set aside for a fresh tale, and the page says so until the next pull or new tale. If only its names clash, they go back to Mama and Pip, with no message, and the tale is kept. Nothing checks that a saved family is the one that its number gives, so one that's edited by hand can have an apology that counts while its giver sits out.
 
-Only whole names are compared. So a reader may be called Dot, Pop or Honey, and that word may then be heard elsewhere in the refrain too. A name that borrows a look-alike letter from another alphabet counts as a different name.
+Only whole names are compared. So a reader may be called Pop, Tilly or "the turnip", and those words may then be heard elsewhere in the refrain too. A name that borrows a look-alike letter from another alphabet counts as a different name.
 
 The tests listen to a fake voice, and nobody has yet heard the real one. A printout's words are tested, and its sheets are counted in a PDF from Chromium. That and the names in the pictures are only measured in the fonts of the machine that runs the tests.
 
 ## The code
 
-It's in site/src, and its styles are in site/styles.
+It's in site/src, and its styles are in site/styles. The scripts in test/ check what a page test can't see: sizes of type, movement and sheets of paper.
 
 | Part | Files |
 |-|-|
@@ -64,4 +64,4 @@ It's in site/src, and its styles are in site/styles.
 | State | game, recital, voice |
 | Views | app, field, scene, cards, verses, book, new_tale, and the drawings in art/ |
 
-It uses Stet's look, sortable, dialog, tooltips and icons. It leaves out toasts, since the storyteller's line gives all the news; undo, since every change to the line can be made the other way; and tabs, since a book's pages are turned in order and are all printed.
+It uses Stet's look, sortable, dialog, tooltips and icons. It leaves out toasts, since the storyteller's line gives the news, and the message about a damaged save has to stay; undo, since every change to the line can be made the other way; and tabs, since a book's pages are turned in order and are all printed.
