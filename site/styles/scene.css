@@ -1,10 +1,3 @@
-/* Everyone leans by the same angle from the ground, so hands stay on the coats that they hold. */
-@property --lean {
-  syntax: "<angle>";
-  inherits: true;
-  initial-value: 0deg;
-}
-
 .scene {
   container-type: size;
   overflow: clip;
@@ -154,11 +147,13 @@
   animation: appear 0.35s cubic-bezier(0.3, 1.8, 0.6, 1);
 }
 
+/* Everyone leans by the same angle from the ground, so hands stay on the coats that they hold. */
 .lean { transform: skewX(var(--lean)); }
 .lean .head { transform: skewX(calc(-1 * var(--lean))) rotate(calc(-1 * var(--lean))); }
 .sulker .head { animation: shake-head 2.4s infinite; }
 
-[data-phase="heaving"] { animation: heave 0.5s ease-in-out infinite; }
+[data-phase="heaving"] .lean { animation: heave 0.5s ease-in-out infinite; }
+[data-phase="heaving"] .lean .head { animation: keep-upright 0.5s ease-in-out infinite; }
 [data-phase="heaving"] .turnip { animation: budge 0.5s ease-in-out infinite; }
 
 [data-phase="tumbled"],
@@ -176,7 +171,8 @@
 
 @keyframes from-rest { from { transform: none; } }
 @keyframes hop { 50% { translate: 0 -7%; } }
-@keyframes heave { 60% { --lean: 22deg; } }
+@keyframes heave { 60% { transform: skewX(22deg); } }
+@keyframes keep-upright { 60% { transform: skewX(-22deg) rotate(-22deg); } }
 @keyframes budge { 60% { transform: translateY(-5px) rotate(-2deg); } }
 @keyframes appear { from { scale: 0.4; opacity: 0; } }
 
