@@ -25,11 +25,24 @@ It's written in Stet, whose pages are experimental. It has only been tried in Ch
 - The refrain runs from the tail to the turnip. It tells a grudge by what it's about ("a jammy coat"), so that nobody is named twice. Two grudges about the same treat are told as one.
 - After a pull, the picture shows the line heaving until the closing couplet, and then the result. Only the picture waits. Skip, a reload, a change of names or "Recite it" ends that refrain, and shows the result at once, as another tab does.
 - The book leaves out a pull that only repeats the one before. Supper includes those who didn't pull. Printing stops the reading.
+- At supper, the first guest who had a sorry passes the butter, and the first who sat out "missed the last pull". The others have lines of their own. The closing couplet takes four lines on a phone, and two where there's room.
 - If the tale has had a pull, in any tab, Begin asks before it replaces it. "Keep this tale" or Escape goes back to the form. A pull counts from when it's saved, which is as its refrain starts.
 - The book asks to be printed in portrait, and each page takes one sheet of Letter or A4. A line of seven or more is printed in smaller type.
 - In a window of 360 pixels or more, every name in a picture is in type of at least 10 pixels, and none touches another. Where they're crowded they take turns on two rows. A reader's name that needs more than two lines ends in an ellipsis, but only in a picture.
 - A reader's name can have up to 20 characters, not counting spaces at either end. A letter with its accents is one, and so is an emoji. A longer name is refused in the form, and is never cut. One that's already in a save is kept.
 - A reader's name can't be blank, or be anyone else's. Case, spaces, common punctuation, invisible characters and how a letter is encoded make no difference, but accents do.
+
+### When everyone pulls
+
+- A number and size bring the same helpers, favors and conditions as in an ordinary tale, but the turnip weighs what the whole family can pull. A first visit, a save from before this choice and the tale that replaces a damaged save are ordinary, with no shares or hugs.
+- A helper can **share** a treat that they ask for, if exactly one other helper has it. A newcomer joins at the tail, and someone in the line stays put. A sorry can't be shared.
+- Sharers must stand side by side, or both let go. For someone who's jealous, half a treat counts as having it.
+- If one sharer leaves or takes another favor, the other keeps the whole treat. Giving a treat takes it from everyone else who has it, and they leave. That goes for giving it to one of its two sharers too.
+- The child has the fewest **hugs** with which the family can win, but at least one. A hug sets aside one condition of one helper in the line, met or not. There's none for sharers who stand apart, or for a sorry whose giver must join.
+- A hug can be taken back, and returns if its helper leaves. It stays through moves and changes of favor.
+- Giving or taking back a hug is a change to the line, but the order in which hugs were given makes no difference.
+- A sharer "went halves" in the refrain, and a hugged grudge lasts "until a hug". Two grudges that are told as one only get that if both are hugged. Supper tells of shares and hugs too.
+- Hints put the line in order first, and then see to the hugs. They only take one back when there's none left to give.
 
 ## What's proved, and what's only tested
 
