@@ -140,7 +140,7 @@ view Supper(reading: Int?) {
   <ul class="guests">
     for i, seat in @guests {
       <li class.reciting={reading == i}>
-        <b>{game.names.heading(seat.who)}</b> " {seat.deed(game.names)}"
+        <b>{game.names.heading(seat.who)}</b> " {seat.deed(@guests, game.names)}"
       </li>
     }
   </ul>

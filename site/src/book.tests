@@ -130,3 +130,16 @@ test "a printout is every page's words and nothing else, whichever page is being
     tab.click("Previous page")
   }
 }
+
+test "two who forgive, and two who sat out, each have a line of their own at supper" {
+  tab = open_long_tale()
+  tab.click("To supper!")
+  expect tab.texts(css(".guests li")).filter(it => it.contains("forgave")) == [
+    "The cow forgave Auntie Maud, and passed the butter.",
+    "Aunt Bertha forgave the donkey, and poured the lemonade.",
+  ]
+  expect tab.texts(css(".guests li"))[9..] == [
+    "The dog missed the last pull, but was welcome all the same.",
+    "Cousin Tilly sat this one out, but painted all the place cards.",
+  ]
+}

@@ -37,8 +37,9 @@ pub fn passages(leaf: Leaf, tale: Tale, names: Names, size: TurnipSize) -> List<
   // Supper's has a sentence for each seat in turn, with that guest's name and deed.
   spec seated = seats(tale.family, tale.line)
   claim if leaf == :supper {
-    result.size == seated.size + 1
-      and every i, seat in seated { result[i] == "{names.heading(seat.who)} {seat.deed(names)}" }
+    result.size == seated.size + 1 and every i, seat in seated {
+      result[i] == "{names.heading(seat.who)} {seat.deed(seated, names)}"
+    }
   }
 
   match leaf {
@@ -50,7 +51,7 @@ pub fn passages(leaf: Leaf, tale: Tale, names: Names, size: TurnipSize) -> List<
     }
     :supper => {
       guests = seats(tale.family, tale.line)
-      guests.map(seat => "{names.heading(seat.who)} {seat.deed(names)}") + [closing]
+      guests.map(seat => "{names.heading(seat.who)} {seat.deed(guests, names)}") + [closing]
     }
   }
 }

@@ -37,14 +37,38 @@ pub fn seats(family: Family, line: Line) -> List<Seat> {
 }
 
 // The rest of a sentence that begins with the guest's name.
-pub fn Seat.deed(self, names: Names) -> Text {
+pub fn Seat.deed(self, guests: [Seat], names: Names) -> Text {
+  first_to_forgive = guests.first_where(it => it.favor is some(:apology(_)))?.who
+  first_to_sit_out = guests.first_where(it => it.favor is none and it.who.is_helper())?.who
+
   match @favor {
     some(:treat(treat)) => enjoyment(treat)
-    some(:apology(from)) => "forgave {names.of(from)}, and passed the butter."
-    none if @who == :parent => "ladled out seconds, and thirds."
-    none if @who == :child => "saved one seed for next year."
-    none => "missed the last pull, but was welcome all the same."
+    some(:apology(from)) if @who == first_to_forgive =>
+      "forgave {names.of(from)}, and passed the butter."
+    some(:apology(from)) => "forgave {names.of(from)}, and poured the lemonade."
+    none if @who == first_to_sit_out => "missed the last pull, but was welcome all the same."
+    none => without_a_favor(@who)
   }
+}
+
+table without_a_favor(who: Who) -> Str {
+  :parent  => "ladled out seconds, and thirds."
+  :child   => "saved one seed for next year."
+  :granny  => "sat this one out, but had baked the bread."
+  :grandpa => "dozed through the pulling, but woke up for the soup."
+  :aunt    => "sat this one out, but carried the table in one hand."
+  :uncle   => "only watched, and said that he’d once caught a bigger one."
+  :fig     => "kept out of the line, but not out of the jam."
+  :tilly   => "sat this one out, but painted all the place cards."
+  :maud    => "didn’t pull, but sang for her supper."
+  :cow     => "stayed in the meadow, but brought the milk."
+  :donkey  => "wouldn’t budge for the turnip, but trotted to the table."
+  :pig     => "stayed in the mud until the soup was ready."
+  :goat    => "sat this one out, and ate a napkin."
+  :dog     => "didn’t pull, but licked every plate clean."
+  :cat     => "only watched, and took the softest chair."
+  :goose   => "kept out of the line, but honked everyone in to supper."
+  :mouse   => "sat this one out, but tidied up the crumbs."
 }
 
 table enjoyment(treat: Treat) -> Str {
