@@ -144,6 +144,8 @@ view Supper(reading: Int?) {
       </li>
     }
   </ul>
-  <p class="caption" class.reciting={reading == @guests.size}>{story.closing}</p>
+  <p class="caption closing" class.reciting={reading == @guests.size}>
+    for half_line in story.closing { <span>"{half_line} "</span> }
+  </p>
   <h2>"The End"</h2>
 }

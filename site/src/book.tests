@@ -143,3 +143,27 @@ test "two who forgive, and two who sat out, each have a line of their own at sup
     "Cousin Tilly sat this one out, but painted all the place cards.",
   ]
 }
+
+test "supper's couplet breaks at each half line on a phone, and is two lines where there's room" {
+  set_time_limit(2m)
+  tab = open_long_tale()
+  tab.click("To supper!")
+  expect tab.texts(css(".closing span")) == [
+    "So they all had their supper,",
+    "as snug as could be,",
+    "and for one whole evening",
+    "did not disagree.",
+  ]
+  for (width, rows) in [
+    (360, [0, 1, 2, 3]),
+    (430, [0, 1, 2, 3]),
+    (601, [0, 0, 1, 1]),
+    (1280, [0, 0, 1, 1]),
+  ] {
+    tab.resize(width, 740)
+    wait(1s)
+    boxes = tab.bounding_boxes(css(".closing span"))
+    expect boxes.all(box => box.height < 30.0)
+    expect boxes.map(box => ((box.y - boxes[0].y) / 24.0).round()) == rows.map(row => F64(row))
+  }
+}

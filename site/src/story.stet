@@ -8,8 +8,13 @@ import ./tale { Tale }
 
 pub type Leaf = cover | attempt(Size) | supper
 
-pub const closing =
-  "So they all had their supper, as snug as could be,\nand for one whole evening did not disagree."
+// The couplet is in half lines, since a phone has no room for whole ones.
+pub const closing: List<Text> = [
+  "So they all had their supper,",
+  "as snug as could be,",
+  "and for one whole evening",
+  "did not disagree.",
+]
 
 // Each pull gets a page, unless it only repeats the one before.
 pub fn leaves(tale: Tale) -> List<Leaf> {
@@ -51,7 +56,8 @@ pub fn passages(leaf: Leaf, tale: Tale, names: Names, size: TurnipSize) -> List<
     }
     :supper => {
       guests = seats(tale.family, tale.line)
-      guests.map(seat => "{names.heading(seat.who)} {seat.deed(guests, names)}") + [closing]
+      guests.map(seat => "{names.heading(seat.who)} {seat.deed(guests, names)}")
+        + [closing.join(" ")]
     }
   }
 }

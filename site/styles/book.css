@@ -77,6 +77,12 @@
   white-space: pre-line;
 }
 
+.closing span:nth-child(2)::after { content: "\A"; }
+
+@media (max-width: 600px) {
+  .closing span { display: block; }
+}
+
 .leaf h2 { font-size: 1.6rem; }
 
 .caption.reciting,
