@@ -115,9 +115,9 @@ view Saying(demand: Demand) {
 }
 
 view Offer(offer: Bargain) {
-  live holder = game.tale.line.holder_of(offer.favor)
+  live rivals = game.tale.line.rivals_for(offer)
   live words = favor_name(offer.favor, game.names)
-  live warning = if @holder is some(rival) and rival != offer.who {
+  live warning = if @rivals.first() is some(rival) {
     "{game.names.heading(rival)} has it"
   } else {
     ""
@@ -126,7 +126,7 @@ view Offer(offer: Bargain) {
   <button
     aria-label="Give {game.names.of(offer.who)} {@words}"
     aria-description={@warning}
-    aria-pressed={@holder == offer.who}
+    aria-pressed={game.tale.line.bargains.has(offer)}
     disabled={game.tale.is_won()}
     on.click={game.strike(offer)}
   >

@@ -2,7 +2,7 @@
 import json { Json }
 import ./cast { Who }
 import ./favors { Treat }
-import ./line { Line }
+import ./line { Line, have_same_favor }
 
 pub type Condition =
   | wont_hold(Who)
@@ -44,6 +44,18 @@ pub fn Demand.is_broken(self, line: Line) -> Bool {
     :jealous_of(other, treat) => line.favor_of(other) == some(:treat(treat))
     :sorry_must_help(other) => line.bargains[place].favor == :apology(other) and not line.has(other)
   }
+}
+
+// Sharers have to stand side by side.
+pub fn is_parted_from_sharer(who: Who, line: Line) -> Bool {
+  claim result == any other: Who {
+    other != who
+      and have_same_favor(line, who, other)
+      and not (has_hold_of(line, who, other) or has_hold_of(line, other, who))
+  }
+
+  sharer = line.sharer_with(who) else return false
+  Demand { who, condition: :next_to(sharer) }.is_broken(line)
 }
 
 // Whether `back` has hold of `front`, as someone watching the whole line would see it.

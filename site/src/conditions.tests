@@ -1,5 +1,5 @@
 import ./favors { Bargain }
-import ./samples { deal, three_helpers }
+import ./samples { deal, line_with_sharers, three_helpers }
 
 fn objects(who: Who, condition: Condition) -> Bool {
   Demand { who, condition }.is_broken(three_helpers())
@@ -44,4 +44,10 @@ test "an apology only counts if whoever made it helps" {
 
 test "a bystander objects to nothing" {
   expect not objects(:cow, each(Condition.last, :not_last, :next_to(:goat)))
+}
+
+test "half a treat is enough to make someone jealous" {
+  expect Demand { who: :fig, condition: :jealous_of(each(Who.granny, Who.cow), :bun) }.is_broken(
+    line_with_sharers()
+  )
 }

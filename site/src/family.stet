@@ -1,7 +1,7 @@
 // A family is one puzzle: who there is to ask, what they want, and how heavy the turnip is.
 import json { Json }
 import ./cast { Who }
-import ./conditions { Demand }
+import ./conditions { Demand, is_parted_from_sharer }
 import ./favors { Bargain }
 import ./line { Line }
 import ./repeats { has_no_repeats, without_repeats }
@@ -21,6 +21,7 @@ pub type Family {
     @helpers.has(bargain.who) and @offers.has(bargain)
   }
   claim outcome(@demands, @weight, @winning_line) == :pulled_up
+  claim not @winning_line.has_shares()
   // Each helper has one card, which lists each of their terms once.
   claim has_no_repeats(@helpers) and has_no_repeats(@offers) and has_no_repeats(@demands)
   // The parent and the child have no card, and nobody has terms without one.
@@ -39,6 +40,8 @@ pub fn Family.around(
   other_offers: [Bargain],
   demands: [Demand],
 ) -> Family {
+  require not line.has_shares()
+
   claim result.winning_line == line and result.weight == line.strength()
 
   helpers = without_repeats(arrivals.filter(who => who.is_helper()) + line.helpers())
@@ -53,6 +56,7 @@ pub fn Family.around(
 
 fn outcome(demands: [Demand], weight: Int, line: Line) -> Outcome {
   if demands.any(demand => demand.is_broken(line)) { return :tumbled }
+  if line.bargains.any(it => is_parted_from_sharer(it.who, line)) { return :tumbled }
   if line.strength() >= weight { :pulled_up } else { :stuck }
 }
 
@@ -66,9 +70,12 @@ pub fn Family.pull(self, line: Line) -> Outcome {
 
 pub fn Family.lets_go(self, who: Who, line: Line) -> Bool {
   // Nobody lets go for a reason that they didn't state, or holds on in spite of one that they did.
-  claim result == any demand in @demands_of(who) { demand.is_broken(line) }
+  claim result
+    == (is_parted_from_sharer(who, line)
+      or any demand in @demands_of(who) { demand.is_broken(line) })
 
-  @demands.any(demand => demand.who == who and demand.is_broken(line))
+  is_parted_from_sharer(who, line)
+    or @demands.any(demand => demand.who == who and demand.is_broken(line))
 }
 
 // Those who won't hold on, from the tail of the line forward.
@@ -77,6 +84,8 @@ pub fn Family.sulkers(self, line: Line) -> List<Who> {
 
   line.everyone().reversed().filter(who => @lets_go(who, line))
 }
+
+pub fn Family.allows(self, line: Line) -> Bool { not line.has_shares() }
 
 pub fn Family.demands_of(self, who: Who) -> List<Demand> {
   claim every demand: Demand {

@@ -1,4 +1,4 @@
-import ./samples { small_family }
+import ./samples { deal, line_of, small_family }
 
 test "the turnip comes up for its exact weight, and not for one less" {
   family = small_family()
@@ -14,4 +14,12 @@ test "a line that's strong enough still tumbles if one helper lets go" {
   line.move(:fig, 0)
   expect family.pull(line) == :tumbled
   expect family.sulkers(line) == [:granny]
+}
+
+test "sharers both let go unless they stand side by side, whichever is in front" {
+  var line = line_of([deal(:granny, :bun), deal(:fig, :kite)])
+  line.share(deal(:goat, :bun))
+  expect small_family().pull(line) == :tumbled and small_family().sulkers(line) == [:goat, :granny]
+  line.move(:goat, each(0, 1))
+  expect small_family().pull(line) == :stuck
 }

@@ -124,12 +124,10 @@ pub fn ask(who: Who) {
 }
 
 pub fn strike(bargain: Bargain) {
-  if @tale.line.bargains.has(bargain) { return }
+  rivals = @tale.line.rivals_for(bargain)
+  if @tale.line.bargains.has(bargain) and rivals.is_empty() { return }
   move_on()
-  if @tale.line.holder_of(bargain.favor) is some(rival) {
-    @remark = narration.walkout(rival, bargain, @names)
-  }
-
+  if not rivals.is_empty() { @remark = narration.walkout(rivals, bargain, @names) }
   @store.change(it => it.tale.strike(bargain))
 }
 

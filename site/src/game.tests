@@ -236,3 +236,56 @@ test "a tab that's open when the save is damaged keeps its tale, and so has noth
   tab.reload()
   expect tab.texts(css(".gauge")) == ["Strength 4 of 13"] and not tab.is_visible(apology)
 }
+
+// The page wrote this before it had shares or hugs. One more pull wins it.
+const save_from_before_shares = [
+  `{"number":529,"size":"enormous","names":{"parent":"Mama","child":"Pip"},"tale":{"family":{`,
+  `"helpers":["fig","donkey","granny","goose","tilly","uncle","mouse"],"offers":[`,
+  `{"who":"donkey","favor":{"treat":"honey"}},{"who":"granny","favor":{"treat":"bun"}},`,
+  `{"who":"fig","favor":{"treat":"kite"}},{"who":"mouse","favor":{"treat":"cheese"}},`,
+  `{"who":"uncle","favor":{"treat":"shell"}},{"who":"tilly","favor":{"apology":"granny"}},`,
+  `{"who":"fig","favor":{"treat":"shell"}},{"who":"donkey","favor":{"treat":"kite"}},`,
+  `{"who":"granny","favor":{"treat":"honey"}},{"who":"goose","favor":{"treat":"bun"}},`,
+  `{"who":"goose","favor":{"treat":"honey"}},{"who":"tilly","favor":{"treat":"bun"}},`,
+  `{"who":"uncle","favor":{"treat":"kite"}}],"demands":[`,
+  `{"who":"tilly","condition":{"sorry_must_help":"granny"}},`,
+  `{"who":"fig","condition":{"next_to":"granny"}},`,
+  `{"who":"donkey","condition":{"wont_hold":"granny"}},`,
+  `{"who":"granny","condition":{"jealous_of":["donkey","kite"]}},`,
+  `{"who":"goose","condition":{"apart_from":"donkey"}},`,
+  `{"who":"tilly","condition":{"apart_from":"goose"}},`,
+  `{"who":"uncle","condition":{"jealous_of":["fig","shell"]}},`,
+  `{"who":"mouse","condition":{"next_to":"uncle"}},`,
+  `{"who":"mouse","condition":{"apart_from":"tilly"}},`,
+  `{"who":"granny","condition":{"wont_hold":"fig"}}],"weight":21,"winning_line":{"bargains":[`,
+  `{"who":"donkey","favor":{"treat":"honey"}},{"who":"granny","favor":{"treat":"bun"}},`,
+  `{"who":"fig","favor":{"treat":"kite"}},{"who":"mouse","favor":{"treat":"cheese"}},`,
+  `{"who":"uncle","favor":{"treat":"shell"}},{"who":"tilly","favor":{"apology":"granny"}}]}},`,
+  `"asked":["donkey","granny","fig","mouse","uncle","tilly"],"line":{"bargains":[`,
+  `{"who":"donkey","favor":{"treat":"honey"}},{"who":"granny","favor":{"treat":"bun"}},`,
+  `{"who":"fig","favor":{"treat":"kite"}},{"who":"mouse","favor":{"treat":"cheese"}},`,
+  `{"who":"uncle","favor":{"treat":"shell"}},{"who":"tilly","favor":{"apology":"granny"}}]},`,
+  `"attempts":[{"bargains":[]},{"bargains":[]},{"bargains":[]}]},"is_stand_in":true}`,
+].join("")
+
+fn open_old_save() -> BrowserTab {
+  tab = open_tab("/")
+  tab.store(:local, "turnip", save_from_before_shares)
+  tab.reload()
+  tab
+}
+
+test "a tale that was saved before there were shares opens as it was, and wins" {
+  tab = open_old_save()
+  expect saved_tale(tab).family == make_family(529, :enormous)
+  expect tab.texts(css(".gauge")) == ["Strength 21 of 21"]
+  pull(tab)
+  expect teller(tab) == "All 8 of them pulled together, and up came the turnip!"
+}
+
+test "an ordinary tale that's saved with a share is damaged" {
+  tab = open_old_save()
+  tilly = `{"who":"tilly","favor":{"apology":"granny"}}]},"attempts"`
+  reload_edited(tab, tilly, tilly.replace(`"apology":"granny"`, `"treat":"bun"`))
+  expect tab.is_visible(apology)
+}

@@ -169,7 +169,7 @@ fn rival_lines(edit rng: Rng, answer: Line, other_offers: [Bargain]) -> List<Lin
 fn careless_line(edit rng: Rng, offers: [Bargain]) -> Line {
   var line = Line()
   for offer in rng.sample(offers, offers.size) {
-    if not line.has(offer.who) and line.holder_of(offer.favor) is none { line.strike(offer) }
+    if not line.has(offer.who) and line.rivals_for(offer).is_empty() { line.strike(offer) }
   }
 
   line

@@ -2,7 +2,7 @@
 fn winning_lines(family: Family, start: Line) -> List<Line> {
   var found: List<Line> = if family.pull(start) == :pulled_up { [start] } else { [] }
   for offer in family.offers {
-    if start.has(offer.who) or start.holder_of(offer.favor) is not none { continue }
+    if start.has(offer.who) or not start.rivals_for(offer).is_empty() { continue }
     var longer = copy start
     longer.strike(offer)
     found.append(winning_lines(family, longer))

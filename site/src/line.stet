@@ -5,10 +5,21 @@ import ./favors { Bargain, Favor }
 
 // These are the helpers, from the one who holds the child to the one at the tail.
 pub type Line { pub readonly bargains: List<Bargain> }
-  // Nobody stands in two places, and no favor is promised twice.
+  // Nobody stands in two places, and only a treat is ever promised twice, which is to share it.
   // allow(slow-guard): a line is no longer than the cast.
   claim every i, a in @bargains {
-    every j, b in @bargains { i == j or (a.who != b.who and a.favor != b.favor) }
+    every j, b in @bargains {
+      i == j or (a.who != b.who and (a.favor != b.favor or a.favor is :treat(_)))
+    }
+  }
+  // No treat goes to more than two.
+  // allow(slow-guard): a line is no longer than the cast.
+  claim every a in @bargains {
+    every b in @bargains {
+      if a.favor == b.favor and a.who != b.who {
+        every c in @bargains { c.favor != a.favor or c.who == a.who or c.who == b.who }
+      }
+    }
   }
 
 pub Line is Json
@@ -39,14 +50,44 @@ pub fn Line.favor_of(self, who: Who) -> Favor? {
   @bargains[try @place_of(who)].favor
 }
 
-pub fn Line.holder_of(self, favor: Favor) -> Who? {
-  claim every bargain in @bargains {
-    if bargain.favor == favor { result == bargain.who }
+// The other helpers who have the favor that this one asks for, from the turnip back.
+pub fn Line.rivals_for(self, offer: Bargain) -> List<Who> {
+  claim every who: Who {
+    result.has(who)
+      == (who != offer.who and @bargains.any(it => it.who == who and it.favor == offer.favor))
   }
 
-  claim (result is none) == every bargain in @bargains { bargain.favor != favor }
+  @bargains.filter(it => it.favor == offer.favor and it.who != offer.who).map(it => it.who)
+}
 
-  @bargains.first_where(bargain => bargain.favor == favor)?.who
+// Whoever has the other half of this helper's treat.
+pub fn Line.sharer_with(self, who: Who) -> Who? {
+  claim every other: Who {
+    (result == other) == (other != who and have_same_favor(self, who, other))
+  }
+
+  favor = try @favor_of(who)
+  @bargains.first_where(it => it.favor == favor and it.who != who)?.who
+}
+
+pub spec fn have_same_favor(line: Line, one: Who, another: Who) -> Bool {
+  any a in line.bargains {
+    any b in line.bargains { a.who == one and b.who == another and a.favor == b.favor }
+  }
+}
+
+pub fn Line.has_shares(self) -> Bool {
+  @bargains.any(a => @bargains.any(b => a.favor == b.favor and a.who != b.who))
+}
+
+pub fn Line.can_share(self, offer: Bargain) -> Bool {
+  // It's a treat, and exactly one other helper has it.
+  claim result
+    == (offer.favor is :treat(_) and any rival in @rivals_for(offer) {
+      every other in @rivals_for(offer) { other == rival }
+    })
+
+  offer.favor is :treat(_) and @rivals_for(offer).size == 1
 }
 
 pub fn Line.strength(self) -> Int {
@@ -68,22 +109,43 @@ pub fn Line.strike(edit self, bargain: Bargain) {
 
   claim every other in @bargains { other == bargain or (old @bargains).has(other) }
 
-  if @holder_of(bargain.favor) is some(rival) and rival != bargain.who { @dismiss(rival) }
-  if @place_of(bargain.who) is some(place) {
-    @bargains[place] = bargain
+  @bargains.retain(it => it.who == bargain.who or it.favor != bargain.favor)
+  join(edit @bargains, bargain)
+}
+
+pub fn Line.share(edit self, bargain: Bargain) {
+  claim if old @can_share(bargain) {
+    @bargains == after_joining(old @bargains, bargain)
   } else {
-    @bargains.push(bargain)
+    identical(self, old self)
+  }
+
+  // Sharing sends nobody away.
+  claim every other in old @bargains { other.who == bargain.who or @bargains.has(other) }
+
+  if @can_share(bargain) { join(edit @bargains, bargain) }
+}
+
+fn join(edit bargains: List<Bargain>, bargain: Bargain) {
+  if bargains.find_where(it => it.who == bargain.who) is some(place) {
+    bargains[place] = bargain
+  } else {
+    bargains.push(bargain)
   }
 }
 
-// A newcomer joins at the tail, and a helper who swaps favors stays put. Whoever had been promised
-// the same favor loses it, and leaves. Everyone else keeps their favor and their order.
+// Whoever had been promised the same favor loses it, and leaves.
 pub spec fn after_striking(bargains: [Bargain], struck: Bargain) -> [Bargain] {
-  kept = bargains.filter(it => it.who == struck.who or it.favor != struck.favor)
-  if kept.any(it => it.who == struck.who) {
-    kept.map(it => if it.who == struck.who { struck } else { it })
+  after_joining(bargains.filter(it => it.who == struck.who or it.favor != struck.favor), struck)
+}
+
+// A newcomer joins at the tail, and a helper who swaps favors stays put. Everyone else keeps their
+// favor and their order.
+pub spec fn after_joining(bargains: [Bargain], struck: Bargain) -> [Bargain] {
+  if bargains.any(it => it.who == struck.who) {
+    bargains.map(it => if it.who == struck.who { struck } else { it })
   } else {
-    kept + [struck]
+    bargains + [struck]
   }
 }
 

@@ -1,4 +1,4 @@
-import ./samples { deal, three_helpers }
+import ./samples { deal, line_of, line_with_sharers, sorry, three_helpers }
 
 test "helpers join at the tail, and add their strength" {
   expect Line().everyone() == [:parent, :child] and Line().strength() == 4
@@ -37,4 +37,50 @@ test "a move off either end, or of a bystander, does nothing" {
   line.move(:goat, each(-1, 3))
   line.move(:cow, 0)
   expect line == three_helpers()
+}
+
+test "a newcomer who shares joins at the tail, and someone in the line stays put" {
+  var line = line_with_sharers()
+  line.share(deal(:goat, :kite))
+  expect line.bargains
+    == [deal(:granny, :bun), deal(:goat, :kite), deal(:fig, :kite), deal(:cow, :bun)]
+  expect line.helpers().map(who => line.sharer_with(who))
+    == [some(:cow), some(:fig), some(:goat), some(:granny)]
+}
+
+test "there's no share of a sorry, or of a treat that nobody else has, or that two others have" {
+  var line = line_with_sharers()
+  line.strike(sorry(:pig, :fig))
+  before = copy line
+  line.share(
+    each(
+      sorry(:cat, :fig),
+      deal(:cat, :comb),
+      deal(:fig, :kite),
+      deal(:fig, :bun),
+      deal(:cat, :bun),
+    )
+  )
+  expect line == before
+}
+
+test "a sharer keeps the whole treat if the other leaves or takes another favor" {
+  var line = line_with_sharers()
+  match each(0..3) {
+    0 => line.dismiss(:cow)
+    1 => line.strike(deal(:cow, :comb))
+    else => line.share(deal(:cow, :kite))
+  }
+
+  expect line.favor_of(:granny) == some(:treat(:bun)) and line.sharer_with(:granny) is none
+}
+
+test "giving a shared treat sends away everyone else who has it" {
+  (who, left) = each(
+    (Who.fig, [deal(:goat, :apple), deal(:fig, :bun)][..]),
+    (Who.cow, [deal(:goat, :apple), deal(:fig, :kite), deal(:cow, :bun)][..]),
+  )
+  var line = line_with_sharers()
+  line.strike(deal(who, :bun))
+  expect line == line_of(left)
 }

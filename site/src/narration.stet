@@ -29,8 +29,8 @@ pub fn aftermath(family: Family, line: Line, names: Names) -> Text {
   }
 }
 
-pub fn walkout(rival: Who, bargain: Bargain, names: Names) -> Text {
-  "{names.heading(bargain.who)} got {favor_name(bargain.favor, names)}, so {names.of(rival)} let go and stomped off."
+pub fn walkout(rivals: [Who], bargain: Bargain, names: Names) -> Text {
+  "{names.heading(bargain.who)} got {favor_name(bargain.favor, names)}, so {names.listed(rivals)} let go and stomped off."
 }
 
 fn prospects(tale: Tale, names: Names) -> Text {

@@ -40,3 +40,10 @@ pub fn small_family() -> Family {
 
   Family.around(answer, [:granny, :goat, :fig, :cow, :mouse], other_offers, demands)
 }
+
+// The cow is at the tail, and shares Granny's bun.
+pub fn line_with_sharers() -> Line {
+  var line = three_helpers()
+  line.share(deal(:cow, :bun))
+  line
+}

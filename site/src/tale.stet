@@ -26,6 +26,9 @@ pub type Tale {
         and arrived_after(@family.helpers, earlier_pulls).has(bargain.who)
     }
   }
+  // Nobody shares, now or in the book, unless the family allows it.
+  // allow(slow-guard): a line is no longer than the cast.
+  claim @family.allows(@line) and every line in @attempts { @family.allows(line) }
   // The turnip comes up only once, and the line that did it goes to supper.
   // allow(slow-guard): a line is no longer than the cast.
   claim every i in 0..@attempts.size {
