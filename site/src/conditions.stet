@@ -28,6 +28,13 @@ pub fn Condition.subject(self) -> Who? {
   }
 }
 
+pub fn Condition.yields_to_a_hug(self) -> Bool { self is not :sorry_must_help(_) }
+
+// Whether this condition makes its helper let go.
+pub fn Demand.is_upsetting(self, line: Line) -> Bool {
+  @is_broken(line) and not line.hugs.has(self)
+}
+
 // Someone who isn't in the line has nothing to complain about.
 pub fn Demand.is_broken(self, line: Line) -> Bool {
   place = line.place_of(@who) else return false

@@ -21,7 +21,7 @@ pub type Family {
     @helpers.has(bargain.who) and @offers.has(bargain)
   }
   claim outcome(@demands, @weight, @winning_line) == :pulled_up
-  claim not @winning_line.has_shares()
+  claim @winning_line.is_ordinary()
   // Each helper has one card, which lists each of their terms once.
   claim has_no_repeats(@helpers) and has_no_repeats(@offers) and has_no_repeats(@demands)
   // The parent and the child have no card, and nobody has terms without one.
@@ -40,7 +40,7 @@ pub fn Family.around(
   other_offers: [Bargain],
   demands: [Demand],
 ) -> Family {
-  require not line.has_shares()
+  require line.is_ordinary()
 
   claim result.winning_line == line and result.weight == line.strength()
 
@@ -55,7 +55,7 @@ pub fn Family.around(
 }
 
 fn outcome(demands: [Demand], weight: Int, line: Line) -> Outcome {
-  if demands.any(demand => demand.is_broken(line)) { return :tumbled }
+  if demands.any(demand => demand.is_upsetting(line)) { return :tumbled }
   if line.bargains.any(it => is_parted_from_sharer(it.who, line)) { return :tumbled }
   if line.strength() >= weight { :pulled_up } else { :stuck }
 }
@@ -69,13 +69,14 @@ pub fn Family.pull(self, line: Line) -> Outcome {
 }
 
 pub fn Family.lets_go(self, who: Who, line: Line) -> Bool {
-  // Nobody lets go for a reason that they didn't state, or holds on in spite of one that they did.
+  // Nobody lets go for a reason that they didn't state, or holds on in spite of one that they did,
+  // unless it's been hugged.
   claim result
     == (is_parted_from_sharer(who, line)
-      or any demand in @demands_of(who) { demand.is_broken(line) })
+      or any demand in @demands_of(who) { demand.is_broken(line) and not line.hugs.has(demand) })
 
   is_parted_from_sharer(who, line)
-    or @demands.any(demand => demand.who == who and demand.is_broken(line))
+    or @demands.any(demand => demand.who == who and demand.is_upsetting(line))
 }
 
 // Those who won't hold on, from the tail of the line forward.
@@ -85,7 +86,7 @@ pub fn Family.sulkers(self, line: Line) -> List<Who> {
   line.everyone().reversed().filter(who => @lets_go(who, line))
 }
 
-pub fn Family.allows(self, line: Line) -> Bool { not line.has_shares() }
+pub fn Family.allows(self, line: Line) -> Bool { line.is_ordinary() }
 
 pub fn Family.demands_of(self, who: Who) -> List<Demand> {
   claim every demand: Demand {

@@ -23,3 +23,15 @@ test "sharers both let go unless they stand side by side, whichever is in front"
   line.move(:goat, each(0, 1))
   expect small_family().pull(line) == :stuck
 }
+
+test "a hug sets aside just its own condition, and doesn't bring parted sharers together" {
+  var line = line_of([deal(:mouse, :cheese), deal(:fig, :kite), deal(:granny, :bun)])
+  expect small_family().sulkers(line) == [:granny, :mouse]
+  line.hug(Demand { who: :granny, condition: :wont_hold(:fig) })
+  expect small_family().sulkers(line) == [:mouse]
+  line.hug(Demand { who: :mouse, condition: :last })
+  expect small_family().pull(line) == :stuck
+  line.share(deal(:cow, :kite))
+  line.hug(Demand { who: :cow, condition: :next_to(:fig) })
+  expect small_family().sulkers(line) == [:cow, :fig]
+}

@@ -1,10 +1,15 @@
 // The tugging line: who stands where, and what each was promised.
 import json { Json }
 import ./cast { Who, gardeners }
+import ./conditions { Demand }
 import ./favors { Bargain, Favor }
 
-// These are the helpers, from the one who holds the child to the one at the tail.
-pub type Line { pub readonly bargains: List<Bargain> }
+pub type Line {
+  // These are the helpers, from the one who holds the child to the one at the tail.
+  pub readonly bargains: List<Bargain>,
+  // Each of these conditions has been set aside with a hug.
+  pub readonly hugs: Set<Demand> = Set(),
+}
   // Nobody stands in two places, and only a treat is ever promised twice, which is to share it.
   // allow(slow-guard): a line is no longer than the cast.
   claim every i, a in @bargains {
@@ -21,6 +26,19 @@ pub type Line { pub readonly bargains: List<Bargain> }
       }
     }
   }
+  // Only those in the line are hugged, and never for a sorry whose giver must join.
+  // allow(slow-guard): a line is no longer than the cast.
+  claim every hug in @hugs {
+    @bargains.any(it => it.who == hug.who) and hug.condition is not :sorry_must_help(_)
+  }
+  // A hug stays through moves and changes of favor, and comes back when its helper leaves.
+  claim every method except [hug, take_back] { has_kept_hugs(old self, self) }
+
+pub spec fn has_kept_hugs(before: Line, after: Line) -> Bool {
+  after.hugs.size <= before.hugs.size and every hug: Demand {
+    after.hugs.has(hug) == (before.hugs.has(hug) and after.bargains.any(it => it.who == hug.who))
+  }
+}
 
 pub Line is Json
 
@@ -76,8 +94,9 @@ pub spec fn have_same_favor(line: Line, one: Who, another: Who) -> Bool {
   }
 }
 
-pub fn Line.has_shares(self) -> Bool {
-  @bargains.any(a => @bargains.any(b => a.favor == b.favor and a.who != b.who))
+// Whether it has no hugs and no shares.
+pub fn Line.is_ordinary(self) -> Bool {
+  @hugs.is_empty() and @bargains.all(a => @bargains.all(b => a.favor != b.favor or a.who == b.who))
 }
 
 pub fn Line.can_share(self, offer: Bargain) -> Bool {
@@ -109,6 +128,8 @@ pub fn Line.strike(edit self, bargain: Bargain) {
 
   claim every other in @bargains { other == bargain or (old @bargains).has(other) }
 
+  rivals = @rivals_for(bargain)
+  @hugs.retain(hug => not rivals.has(hug.who))
   @bargains.retain(it => it.who == bargain.who or it.favor != bargain.favor)
   join(edit @bargains, bargain)
 }
@@ -157,7 +178,33 @@ pub spec fn all_but(bargains: [Bargain], who: Who) -> [Bargain] {
 pub fn Line.dismiss(edit self, who: Who) {
   claim @bargains == all_but(old @bargains, who)
 
+  @hugs.retain(hug => hug.who != who)
   @bargains.retain(bargain => bargain.who != who)
+}
+
+pub fn Line.is_hugged(self, who: Who) -> Bool { @hugs.any(hug => hug.who == who) }
+
+pub fn Line.can_hug(self, demand: Demand) -> Bool {
+  @place_of(demand.who) is not none and demand.condition.yields_to_a_hug()
+}
+
+pub fn Line.hug(edit self, demand: Demand) {
+  claim @bargains == old @bargains
+  claim every hug: Demand {
+    @hugs.has(hug) == old (@hugs.has(hug) or (hug == demand and @can_hug(demand)))
+  }
+
+  claim @hugs.size <= old @hugs.size + 1
+
+  if @can_hug(demand) { @hugs.add(demand) }
+}
+
+pub fn Line.take_back(edit self, demand: Demand) {
+  claim @bargains == old @bargains
+  claim every hug: Demand { @hugs.has(hug) == old (@hugs.has(hug) and hug != demand) }
+  claim @hugs.size == old (@hugs.size - Int(@hugs.has(demand)))
+
+  @hugs.swap_remove(demand)
 }
 
 // The helper takes that place, everyone keeps their favor, and the others keep their order. Nothing

@@ -84,3 +84,43 @@ test "giving a shared treat sends away everyone else who has it" {
   line.strike(deal(who, :bun))
   expect line == line_of(left)
 }
+
+const grudge = Demand { who: :granny, condition: :wont_hold(:fig) }
+
+test "a hug stays through moves and changes of favor" {
+  var line = three_helpers()
+  line.hug(grudge)
+  line.move(:granny, 2)
+  line.strike(deal(:granny, :crown))
+  line.share(deal(:granny, :kite))
+  line.dismiss(:fig)
+  expect line.hugs.keys() == [grudge] and line.is_hugged(:granny) and not line.is_hugged(:goat)
+}
+
+test "a hug returns when it's taken back, or its helper sits out or loses their favor" {
+  var line = three_helpers()
+  line.hug(grudge)
+  match each(0..3) {
+    0 => line.take_back(grudge)
+    1 => line.dismiss(:granny)
+    else => line.strike(deal(:goat, :bun))
+  }
+
+  line.strike(deal(:granny, :crown))
+  expect line.hugs.is_empty()
+}
+
+test "there's no hug for a bystander, a gardener, or a sorry whose giver must join" {
+  var line = three_helpers()
+  line.hug(Demand { who: each(Who.cow, Who.child), condition: :last })
+  line.hug(Demand { who: :goat, condition: :sorry_must_help(:cow) })
+  expect line == three_helpers()
+}
+
+test "a hug changes the line, but the order of two hugs doesn't" {
+  other = Demand { who: :fig, condition: :last }
+  var one = three_helpers(), another = three_helpers()
+  for hug in [grudge, other] { one.hug(hug) }
+  for hug in [other, grudge] { another.hug(hug) }
+  expect one == another and one != three_helpers()
+}

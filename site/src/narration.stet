@@ -34,7 +34,7 @@ pub fn walkout(rivals: [Who], bargain: Bargain, names: Names) -> Text {
 }
 
 fn prospects(tale: Tale, names: Names) -> Text {
-  if tale.family.demands.first_where(it => it.is_broken(tale.line)) is some(demand) {
+  if tale.family.demands.first_where(it => it.is_upsetting(tale.line)) is some(demand) {
     "{names.heading(demand.who)} grumbles, “{stated(demand.condition, names)}”"
   } else if tale.family.pull(tale.line) == :pulled_up {
     "Nobody is grumbling, and the turnip looks nervous. Pull!"

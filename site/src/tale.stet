@@ -26,7 +26,7 @@ pub type Tale {
         and arrived_after(@family.helpers, earlier_pulls).has(bargain.who)
     }
   }
-  // Nobody shares, now or in the book, unless the family allows it.
+  // Nobody shares or is hugged, now or in the book, unless the family allows it.
   // allow(slow-guard): a line is no longer than the cast.
   claim @family.allows(@line) and every line in @attempts { @family.allows(line) }
   // The turnip comes up only once, and the line that did it goes to supper.
