@@ -14,6 +14,7 @@ pub type Family {
   pub readonly demands: List<Demand>,
   pub readonly weight: Int,
   pub readonly winning_line: Line,
+  pub readonly needs_everyone: Bool = false,  // Only such a family has shares and hugs.
 }
   // Every family can win: there's a line that its helpers would agree to, and that does the job.
   // allow(slow-guard): a family is no larger than the cast.
@@ -21,7 +22,16 @@ pub type Family {
     @helpers.has(bargain.who) and @offers.has(bargain)
   }
   claim outcome(@demands, @weight, @winning_line) == :pulled_up
-  claim @winning_line.is_ordinary()
+  // If everyone is needed, they're all in that line, and the turnip weighs all that they can pull.
+  // allow(slow-guard): a family is no larger than the cast.
+  claim if @needs_everyone {
+    @helpers.all(who => @winning_line.has(who)) and @weight == @winning_line.strength()
+  } else {
+    @winning_line.is_ordinary()
+  }
+  // That line has no hug that it could do without.
+  // allow(slow-guard): a family is no larger than the cast.
+  claim every hug in @winning_line.hugs { @demands.has(hug) and hug.is_broken(@winning_line) }
   // Each helper has one card, which lists each of their terms once.
   claim has_no_repeats(@helpers) and has_no_repeats(@offers) and has_no_repeats(@demands)
   // The parent and the child have no card, and nobody has terms without one.
@@ -43,6 +53,7 @@ pub fn Family.around(
   require line.is_ordinary()
 
   claim result.winning_line == line and result.weight == line.strength()
+  claim not result.needs_everyone
 
   helpers = without_repeats(arrivals.filter(who => who.is_helper()) + line.helpers())
   Family {
@@ -53,6 +64,23 @@ pub fn Family.around(
     winning_line: line,
   }
 }
+
+// The same family with a turnip that takes them all, or none if this line doesn't show how.
+pub fn Family.needing_everyone(self, line: Line) -> Family? {
+  claim if result is some(family) {
+    family.needs_everyone and family.helpers == @helpers and family.offers == @offers and family.demands == @demands
+  }
+
+  is_answer = @helpers.all(who => line.has(who))
+    and line.bargains.all(it => @offers.has(it))
+    and line.hugs.all(hug => @demands.has(hug) and hug.is_broken(line))
+    and outcome(@demands, line.strength(), line) == :pulled_up
+  if not is_answer { return none }
+  Family { ..self, weight: line.strength(), winning_line: line, needs_everyone: true }
+}
+
+// How many hugs the child has to give.
+pub fn Family.hugs(self) -> Int { if @needs_everyone { max(@winning_line.hugs.size, 1) } else { 0 } }
 
 fn outcome(demands: [Demand], weight: Int, line: Line) -> Outcome {
   if demands.any(demand => demand.is_upsetting(line)) { return :tumbled }
@@ -86,7 +114,10 @@ pub fn Family.sulkers(self, line: Line) -> List<Who> {
   line.everyone().reversed().filter(who => @lets_go(who, line))
 }
 
-pub fn Family.allows(self, line: Line) -> Bool { line.is_ordinary() }
+// Whether this line's shares and hugs are within the rules.
+pub fn Family.allows(self, line: Line) -> Bool {
+  (@needs_everyone or line.is_ordinary()) and line.hugs.size <= @hugs() and line.hugs.all(hug => @demands.has(hug))
+}
 
 pub fn Family.demands_of(self, who: Who) -> List<Demand> {
   claim every demand: Demand {

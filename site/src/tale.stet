@@ -26,7 +26,8 @@ pub type Tale {
         and arrived_after(@family.helpers, earlier_pulls).has(bargain.who)
     }
   }
-  // Nobody shares or is hugged, now or in the book, unless the family allows it.
+  // No more hugs are in use than the child has, and nobody shares in an ordinary tale. That goes for
+  // the book too.
   // allow(slow-guard): a line is no longer than the cast.
   claim @family.allows(@line) and every line in @attempts { @family.allows(line) }
   // The turnip comes up only once, and the line that did it goes to supper.
