@@ -1,9 +1,10 @@
 // One telling of the story: a family, and all that the player has done with it.
 import json { Json }
 import ./cast { Who }
+import ./conditions { Demand }
 import ./family { Family, Outcome, arrived_after }
 import ./favors { Bargain }
-import ./line { Line, after_striking, all_but, is_move }
+import ./line { Line, after_joining, after_striking, all_but, has_kept_hugs, is_move }
 
 pub type Tale {
   pub readonly family: Family,
@@ -26,8 +27,8 @@ pub type Tale {
         and arrived_after(@family.helpers, earlier_pulls).has(bargain.who)
     }
   }
-  // No more hugs are in use than the child has, and nobody shares in an ordinary tale. That goes for
-  // the book too.
+  // No more hugs are in use than the child has, and nobody shares in an ordinary tale. That goes
+  // for the book too.
   // allow(slow-guard): a line is no longer than the cast.
   claim @family.allows(@line) and every line in @attempts { @family.allows(line) }
   // The turnip comes up only once, and the line that did it goes to supper.
@@ -41,6 +42,8 @@ pub type Tale {
   claim every method { identical(@family, old @family) }
   claim every method except [ask] { @asked == old @asked }
   claim every method except [pull] { @attempts == old @attempts }
+  // A hug stays until it's taken back or its helper leaves.
+  claim every method except [hug, take_back] { has_kept_hugs(old @line, @line) }
 
 pub Tale is Json
 
@@ -90,6 +93,56 @@ pub fn Tale.strike(edit self, bargain: Bargain) {
 
   if @is_won() or not @asked.has(bargain.who) or not @family.offers.has(bargain) { return }
   @line.strike(bargain)
+}
+
+pub fn Tale.can_share(self, offer: Bargain) -> Bool {
+  @family.needs_everyone
+    and @asked.has(offer.who)
+    and @family.offers.has(offer)
+    and @line.can_share(offer)
+}
+
+pub fn Tale.share(edit self, bargain: Bargain) {
+  claim if old (@can_share(bargain) and not @is_won()) {
+    @line.bargains == after_joining(old @line.bargains, bargain)
+  } else {
+    identical(self, old self)
+  }
+
+  if not @is_won() and @can_share(bargain) { @line.share(bargain) }
+}
+
+pub fn Tale.hugs_left(self) -> Int {
+  claim 0 <= result <= @family.hugs()
+
+  @family.hugs() - @line.hugs.size
+}
+
+pub fn Tale.can_hug(self, demand: Demand) -> Bool {
+  @hugs_left() > 0 and @family.demands.has(demand) and @line.can_hug(demand)
+}
+
+pub fn Tale.hug(edit self, demand: Demand) {
+  spec is_welcome = old (@can_hug(demand) and not @is_won())
+  claim if not is_welcome { identical(self, old self) }
+  claim @line.bargains == old @line.bargains
+  claim every hug: Demand {
+    @line.hugs.has(hug) == (old @line.hugs.has(hug) or (is_welcome and hug == demand))
+  }
+
+  if not @is_won() and @can_hug(demand) { @line.hug(demand) }
+}
+
+pub fn Tale.take_back(edit self, demand: Demand) {
+  claim if old @is_won() { identical(self, old self) }
+  claim @line.bargains == old @line.bargains
+  claim if not old @is_won() {
+    every hug: Demand {
+      @line.hugs.has(hug) == (old @line.hugs.has(hug) and hug != demand)
+    }
+  }
+
+  if not @is_won() { @line.take_back(demand) }
 }
 
 pub fn Tale.dismiss(edit self, who: Who) {
