@@ -1,8 +1,10 @@
 // Hints lead to the family's own winning line, a step at a time, working back from the turnip.
+// Its hugs come last.
 import ./cast { Who }
+import ./conditions { Demand }
 import ./favors { Bargain }
 import ./names { Names }
-import ./speech { favor_name }
+import ./speech { favor_name, stated }
 import ./tale { Tale }
 
 pub type Hint =
@@ -10,8 +12,11 @@ pub type Hint =
   | make_noise
   | ask(Who)
   | give(Bargain)
+  | share(Bargain)
   | move(who: Who, to: Int)
   | dismiss(Who)
+  | hug(Demand)
+  | take_back(Demand)
 
 pub fn next_hint(tale: Tale) -> Hint {
   // A player who has found some other way to win is never led away from it.
@@ -25,14 +30,31 @@ pub fn next_hint(tale: Tale) -> Hint {
   claim match result {
     :pull | :make_noise => true
     :ask(who) => settled < answer.size and who == answer[settled].who and not tale.asked.has(who)
-    :give(bargain) =>
-      answer.get(settled) == bargain and tale.asked.has(bargain.who) and not line.has(bargain)
+    :give(bargain) => answer.get(settled) == bargain
+      and tale.asked.has(bargain.who)
+      and not line.has(bargain)
+      and every other in line { other.favor != bargain.favor or not answer.has(other) }
+    :share(bargain) =>
+      answer.get(settled) == bargain and tale.can_share(bargain) and not line.has(bargain)
     :move(who, to) => to == settled
       and to < min(line.size, answer.size)
       and who == answer[to].who
       and line.has(answer[to])
-    :dismiss(who) =>
-      settled == answer.size and settled < line.size and who == line[line.size - 1].who
+    :dismiss(who) => if answer.get(settled) is some(wanted) {
+      // They have the half of a treat that's wanted there.
+      spec half = Bargain { who, favor: wanted.favor }
+      line.has(half) and not answer.has(half) and not line.has(wanted)
+    } else {
+      settled < line.size and who == line[line.size - 1].who
+    }
+    :hug(demand) => line == answer
+      and tale.can_hug(demand)
+      and tale.family.winning_line.hugs.has(demand)
+      and not tale.line.hugs.has(demand)
+    :take_back(demand) => line == answer
+      and tale.hugs_left() == 0
+      and tale.line.hugs.has(demand)
+      and not tale.family.winning_line.hugs.has(demand)
   }
 
   claim never panics
@@ -43,11 +65,28 @@ pub fn next_hint(tale: Tale) -> Hint {
     invariant place <= settled
 
     if not tale.asked.has(wanted.who) { return :ask(wanted.who) }
-    if not tale.line.bargains.has(wanted) { return :give(wanted) }
+    if not tale.line.bargains.has(wanted) { return hint_toward(wanted, tale) }
     if tale.line.place_of(wanted.who) != place { return :move(wanted.who, place) }
   }
 
-  :dismiss(tale.line.helpers().last() else panic("the winning line didn't win"))
+  if tale.line.bargains.size > tale.family.winning_line.bargains.size {
+    return :dismiss(tale.line.bargains[tale.line.bargains.size - 1].who)
+  }
+
+  (given, needed) = (tale.line.hugs, tale.family.winning_line.hugs)
+  missing =
+    needed.keys().first_where(hug => not given.has(hug)) else panic("the winning line didn't win")
+  if tale.hugs_left() > 0 { return :hug(missing) }
+  :take_back(given.keys().first_where(hug => not needed.has(hug)) else panic("the hugs ran out"))
+}
+
+// Giving a treat would send away a helper who's meant to share it.
+fn hint_toward(wanted: Bargain, tale: Tale) -> Hint {
+  answer = tale.family.winning_line.bargains
+  holders = tale.line.bargains.filter(it => it.favor == wanted.favor)
+  if not holders.any(it => answer.has(it)) { return :give(wanted) }
+  if holders.first_where(it => not answer.has(it)) is some(extra) { return :dismiss(extra.who) }
+  :share(wanted)
 }
 
 // How many places, counting from the turnip, have the same bargain in both lines.
@@ -68,8 +107,12 @@ pub fn Hint.text(self, tale: Tale, names: Names) -> Text {
     :make_noise => "There are more hands to come. Get whoever you can, and pull."
     :ask(who) => "Go and ask {names.of(who)}."
     :give(bargain) => "Give {names.of(bargain.who)} {favor_name(bargain.favor, names)}."
+    :share(bargain) => "Let {names.of(bargain.who)} share {favor_name(bargain.favor, names)}."
     :move(who, to) => "Put {names.of(who)} just behind {names.of(tale.line.everyone()[to + 1])}."
     :dismiss(who) => "Let {names.of(who)} sit out."
+    :hug(demand) => "Hug {names.of(demand.who)}, who says, ‘{stated(demand.condition, names)}’"
+    :take_back(demand) =>
+      "Take back the hug from {names.of(demand.who)}, who says, ‘{stated(demand.condition, names)}’"
   }
 
   "A little bird whispers, “{advice}”"

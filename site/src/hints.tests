@@ -3,7 +3,7 @@ import test_tabs { BrowserTab, css, open_tab }
 import ./generate { FamilyNumber, TurnipSize, make_family }
 import ./play { open_small_tale, pull, recruit, teller }
 import ./refrain { recitation }
-import ./samples { small_family }
+import ./samples { deal, fiddle, gathering, small_family }
 import ./winnable { follow_hint }
 
 test "hints win with any family, from any muddle" (
@@ -22,6 +22,47 @@ test "hints win with any family, from any muddle" (
   // That's five pulls, three steps for each of seven helpers, and two to send away.
   for _ in 0..28 { follow_hint(edit tale) }
   expect tale.is_won()
+}
+
+// That's four steps for each of nine helpers, two for each of four hugs, and a pull.
+const most_hints = 45
+
+test "hints win when everyone pulls, from any muddle of shares and hugs" (
+  number: FamilyNumber,
+  size: TurnipSize,
+  seed: u32,
+) {
+  var tale = gathering(number, size), rng = random.new(seed)
+  for _ in 0..rng.below(80) { fiddle(edit tale, edit rng) }
+  for _ in 0..most_hints { follow_hint(edit tale) }
+  expect tale.is_won() and tale.line.bargains.size == tale.family.helpers.size
+}
+
+test "hints win from the start, and after every hug was spent on conditions that were met" {
+  (number, size) =
+    each((60, TurnipSize.enormous), (1, TurnipSize.gigantic), (2144, TurnipSize.gigantic))
+  var tale = Tale(gathering(number, size).family)
+  if each(true, false) {
+    while tale.line.bargains != tale.family.winning_line.bargains { follow_hint(edit tale) }
+    for demand in tale.family.demands.filter(it => not it.is_broken(tale.line)) { tale.hug(demand) }
+    expect tale.hugs_left() == 0
+  }
+
+  for _ in 0..most_hints { follow_hint(edit tale) }
+  expect tale.is_won()
+}
+
+test "a hint says what to share, and which condition a hug is for" {
+  demand = Demand { who: :fig, condition: :next_to(:granny) }
+  (hint, advice) = each(
+    (Hint.share(deal(:goose, :bun)), "Let the goose share the sticky bun."),
+    (Hint.hug(demand), "Hug Cousin Fig, who says, ‘I’ll only pull next to Granny Dot.’"),
+    (
+      Hint.take_back(demand),
+      "Take back the hug from Cousin Fig, who says, ‘I’ll only pull next to Granny Dot.’",
+    ),
+  )
+  expect hint.text(Tale(small_family()), Names()) == "A little bird whispers, “{advice}”"
 }
 
 test "a hint names the next step, and goes once that's taken" with test_tabs {
@@ -99,5 +140,6 @@ fn press_for(tab: BrowserTab, hint: Hint, tale: Tale) {
       for _ in to..from { tab.click("Move {who.title} forward") }
     }
     :dismiss(who) => tab.click("Let {who.title} sit out")
+    :share(_) | :hug(_) | :take_back(_) => panic("an ordinary tale has no shares or hugs")
   }
 }

@@ -33,6 +33,9 @@ pub fn follow_hint(edit tale: Tale) {
       proof striking_keeps_front(before, bargain, settled)
       prove settled_places(tale.line.bargains, answer) >= settled
     }
+    :share(bargain) => tale.share(bargain)
+    :hug(demand) => tale.hug(demand)
+    :take_back(demand) => tale.take_back(demand)
     :move(who, to) => {
       tale.move(who, to)
       proof dismissing_keeps_front(before, who, settled)
