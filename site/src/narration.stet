@@ -1,23 +1,26 @@
 // What the storyteller says between refrains.
 import ./cast { Who }
+import ./conditions { is_parted_from_sharer }
 import ./family { Family }
 import ./favors { Bargain }
 import ./generate { TurnipSize }
 import ./line { Line }
 import ./names { Names, capitalized }
-import ./speech { favor_name, stated }
+import ./speech { favor_name, stated, stated_sharing }
 import ./tale { Tale }
 
 pub fn tell(tale: Tale, names: Names, size: TurnipSize) -> Text {
-  if tale.attempts.is_empty() { return "{opening(names, size)} Give it a pull!" }
+  if tale.attempts.is_empty() { return "{opening(tale.family, names, size)} Give it a pull!" }
   if tale.outcome() is none { return prospects(tale, names) }
   result = aftermath(tale.family, tale.line, names)
   if tale.is_won() or tale.newcomers().is_empty() { return result }
   "{result} The noise brought out {names.listed(tale.newcomers())}."
 }
 
-pub fn opening(names: Names, size: TurnipSize) -> Text {
-  "{names.heading(:parent)} and {names.child} grew a turnip for supper. It grew and it grew, until it was {size.name}."
+pub fn opening(family: Family, names: Names, size: TurnipSize) -> Text {
+  growth = "{names.heading(:parent)} and {names.child} grew a turnip for supper. It grew and it grew, until it was {size.name}."
+  if not family.needs_everyone { return growth }
+  "{growth} It would take everyone, with treats to share and hugs to mend quarrels."
 }
 
 pub fn aftermath(family: Family, line: Line, names: Names) -> Text {
@@ -34,7 +37,10 @@ pub fn walkout(rivals: [Who], bargain: Bargain, names: Names) -> Text {
 }
 
 fn prospects(tale: Tale, names: Names) -> Text {
-  if tale.family.demands.first_where(it => it.is_upsetting(tale.line)) is some(demand) {
+  parted = tale.line.helpers().first_where(who => is_parted_from_sharer(who, tale.line))
+  if parted is some(who) and tale.line.sharer_with(who) is some(sharer) {
+    "{names.heading(who)} grumbles, “{stated_sharing(sharer, names)}”"
+  } else if tale.family.demands.first_where(it => it.is_upsetting(tale.line)) is some(demand) {
     "{names.heading(demand.who)} grumbles, “{stated(demand.condition, names)}”"
   } else if tale.family.pull(tale.line) == :pulled_up {
     "Nobody is grumbling, and the turnip looks nervous. Pull!"

@@ -1,12 +1,12 @@
 // The refrain, which goes along the line from its tail to the turnip, with a verse for each.
 import ./cast { Who }
-import ./conditions { Condition }
+import ./conditions { Condition, Demand }
 import ./family { Family, Outcome }
-import ./favors { Favor, Treat }
+import ./favors { Bargain, Favor, Treat }
 import ./line { Line }
 import ./names { Names, capitalized }
 import ./repeats { has_no_repeats, without_repeats }
-import ./words { marks, tells_of, treat_name, treat_rhyme }
+import ./words { marks, shared_rhyme, tells_of, treat_name, treat_rhyme }
 
 pub data Verse { key who: Who, lead: Text, name: Text, grudges: List<Text>, bargain: Text }
 
@@ -18,15 +18,15 @@ pub fn refrain(family: Family, line: Line, names: Names) -> List<Verse> {
     every j, b in result { i == j or a.who != b.who }
   }
 
-  // Each helper's verse has the bargain that was struck with that helper.
+  // Each helper's verse has the bargain that was struck with that helper, shared or whole.
   claim every verse in result {
     every bargain in line.bargains {
-      if bargain.who == verse.who { verse.bargain == favor_rhyme(bargain.favor) }
+      if bargain.who == verse.who { verse.bargain == rhyme_for(bargain, line) }
     }
   }
 
   // It has all of that helper's grudges, and nobody else's.
-  claim every verse in result { verse.grudges == grudges_of(family, verse.who) }
+  claim every verse in result { verse.grudges == grudges_of(family, line, verse.who) }
 
   // No verse says the same thing twice.
   claim every verse in result { has_no_repeats(verse.grudges) }
@@ -37,11 +37,13 @@ pub fn refrain(family: Family, line: Line, names: Names) -> List<Verse> {
     lead: if who == chain[0] { "There was" } else { "holding on to" },
     name: names.of(who),
     // Jealousy of two helpers over one treat comes out in the same words.
-    grudges: without_repeats(family.demands_of(who).filter_map(demand => grudge(demand.condition))),
-    bargain: if line.favor_of(who) is some(favor) {
-      favor_rhyme(favor)
-    } else {
-      gardener_rhyme(who)
+    grudges: without_repeats(
+      family.demands_of(who).filter_map(it => told_grudge(it, family, line))
+    ),
+    bargain: match line.favor_of(who) {
+      some(:treat(treat)) if line.sharer_with(who) is not none => shared_rhyme(treat)
+      some(favor) => favor_rhyme(favor)
+      none => gardener_rhyme(who)
     },
   })
 }
@@ -103,8 +105,8 @@ spec fn is_verse_for(passage: Str, place: Int, family: Family, line: Line, names
 
   who = line.everyone()[place]
   lead = if place == line.everyone().size - 1 { "There was" } else { "holding on to" }
-  grudges = grudges_of(family, who)
-  rhyme = if place < 2 { gardener_rhyme(who) } else { favor_rhyme(line.bargains[place - 2].favor) }
+  grudges = grudges_of(family, line, who)
+  rhyme = if place < 2 { gardener_rhyme(who) } else { rhyme_for(line.bargains[place - 2], line) }
   if grudges.size == 0 {
     passage == "{lead} {names.of(who)}, who {with_comma(rhyme)}"
   } else {
@@ -112,9 +114,39 @@ spec fn is_verse_for(passage: Str, place: Int, family: Family, line: Line, names
   }
 }
 
-spec fn grudges_of(family: Family, who: Who) -> List<Text> {
+spec fn rhyme_for(bargain: Bargain, line: Line) -> Text {
+  is_shared = any other in line.bargains {
+    other.who != bargain.who and other.favor == bargain.favor
+  }
+
+  if is_shared and bargain.favor is :treat(treat) {
+    shared_rhyme(treat)
+  } else {
+    favor_rhyme(bargain.favor)
+  }
+}
+
+spec fn grudges_of(family: Family, line: Line, who: Who) -> List<Text> {
   own = family.demands.filter(demand => demand.who == who)
-  without_repeats(own.filter_map(demand => grudge(demand.condition)))
+  without_repeats(own.filter_map(demand => told_grudge(demand, family, line)))
+}
+
+fn told_grudge(demand: Demand, family: Family, line: Line) -> Text? {
+  // It's only "until a hug" if each of this helper's conditions that has these words is hugged.
+  spec is_mended = every other in family.demands {
+    if other.who == demand.who and grudge(other.condition) == grudge(demand.condition) {
+      line.hugs.has(other)
+    }
+  }
+
+  claim match grudge(demand.condition) {
+    some(words) => if is_mended { result == "{words} until a hug" } else { result == words }
+    none => result is none
+  }
+
+  words = try grudge(demand.condition)
+  alike = family.demands_of(demand.who).filter(it => grudge(it.condition) == words)
+  if alike.all(it => line.hugs.has(it)) { "{words} until a hug" } else { words }
 }
 
 fn gardener_rhyme(who: Who) -> Text {

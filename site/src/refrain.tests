@@ -2,7 +2,7 @@ import random
 import ./conditions { Demand }
 import ./favors { Treat }
 import ./generate { FamilyNumber, TurnipSize, make_family }
-import ./samples { deal, line_of, named, small_family, sorry }
+import ./samples { deal, fiddle, gathering, line_of, named, small_family, sorry }
 
 test "the refrain reads from the tail to the turnip" {
   line = line_of([deal(:granny, :bun), sorry(:goat, :fig), deal(:fig, :kite)])
@@ -30,6 +30,22 @@ test "the words that are read out name everyone in the line once, in order, and 
   }
 }
 
+test "with shares and hugs too, everyone is named once, in order, with their own bargain" (
+  number: FamilyNumber,
+  size: TurnipSize,
+  seed: u32,
+) {
+  var tale = gathering(number, size), rng = random.new(seed)
+  for _ in 0..rng.below(60) { fiddle(edit tale, edit rng) }
+  passages = recitation(tale.family, tale.line, Names(), none)
+  expect named_in(passages.join(" "), Names()).reversed() == tale.line.everyone()
+  for i, bargain in tale.line.bargains.reversed() {
+    expect passages[i].contains("went halves")
+      == (tale.line.bargains.count(it => it.favor == bargain.favor) == 2)
+    expect tale.line.is_hugged(bargain.who) or not passages[i].contains("hug")
+  }
+}
+
 // Everyone whose name is in the text, as often as it's there, and in that order.
 fn named_in(text: Str, names: Names) -> List<Who> {
   heard = text.lower_ascii()
@@ -54,6 +70,7 @@ test "no rhyme, grudge or ending has anyone's name in it" {
   }
 
   phrases.append(Treat.all.map(treat => favor_rhyme(:treat(treat))))
+  phrases.append(Treat.all.map(shared_rhyme))
   phrases.append(conditions.filter_map(grudge))
   for phrase in phrases { expect named_in(phrase, Names()).is_empty() }
 }
@@ -84,6 +101,27 @@ test "a helper who would begrudge two others the same treat keeps an eye on it o
   expect family.demands_of(:grandpa).count(it => it.condition is :jealous_of(_, :trumpet)) == 2
   expect recitation(family, line_of([deal(:grandpa, :kite)]), Names(), none)[0]
     == "There was Grandpa Ivo, who kept an eye on the tin trumpet, but was given the kite that goes up with a wheee,"
+}
+
+test "two grudges that are told as one only last until a hug if both are hugged" {
+  family = make_family(54, :gigantic)
+  var line = line_of([deal(:grandpa, :kite)]), told = List<Text>()
+  for demand in family.demands_of(:grandpa) {
+    line.hug(demand)
+    told.append(refrain(family, line, Names())[0].grudges)
+  }
+
+  expect told == ["kept an eye on the tin trumpet", "kept an eye on the tin trumpet until a hug"]
+}
+
+test "sharers both go halves, and a hug follows just the grudge that it's for" {
+  var line = line_of([deal(:granny, :bun)])
+  line.share(deal(:goose, :bun))
+  line.hug(Demand { who: :granny, condition: :jealous_of(:donkey, :kite) })
+  expect recitation(make_family(529, :enormous), line, Names(), none)[..2] == [
+    "There was the goose, who was cross about the hee-hawing, but went halves on the sticky bun, fair as can be,",
+    "holding on to Granny Dot, who kept an eye on the kite until a hug and wouldn’t hold a jammy coat, but went halves on the sticky bun, fair as can be,",
+  ]
 }
 
 test "no two favors sound alike, and no two people's grudges do" {

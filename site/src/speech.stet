@@ -21,6 +21,10 @@ pub fn stated(condition: Condition, names: Names) -> Text {
   }
 }
 
+pub fn stated_sharing(sharer: Who, names: Names) -> Text {
+  "I’m sharing with {names.of(sharer)}, so we must stand side by side."
+}
+
 pub fn favor_name(favor: Favor, names: Names) -> Text {
   match favor {
     :treat(treat) => treat_name(treat)

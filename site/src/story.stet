@@ -48,7 +48,7 @@ pub fn passages(leaf: Leaf, tale: Tale, names: Names, size: TurnipSize) -> List<
   }
 
   match leaf {
-    :cover => [opening(names, size)]
+    :cover => [opening(tale.family, names, size)]
     :attempt(i) => {
       line = tale.attempts[i]
       recitation(tale.family, line, names, tale.family.pull(line))

@@ -4,9 +4,9 @@ import ./family { Family }
 import ./favors { Favor, Treat }
 import ./line { Line }
 import ./names { Names }
-import ./words { tells_of }
+import ./words { tells_of, treat_name }
 
-pub data Seat { key who: Who, favor: Favor? }
+pub data Seat { key who: Who, favor: Favor?, sharer: Who?, is_hugged: Bool }
 
 // The line sits down in the order that it pulled, and the rest of the family squeezes in after.
 pub fn seats(family: Family, line: Line) -> List<Seat> {
@@ -19,6 +19,9 @@ pub fn seats(family: Family, line: Line) -> List<Seat> {
   }
 
   claim every seat in result { seat.favor == line.favor_of(seat.who) }
+  claim every seat in result {
+    seat.sharer == line.sharer_with(seat.who) and seat.is_hugged == line.is_hugged(seat.who)
+  }
 
   var guests = line.everyone().reversed()
   for at, who in family.helpers {
@@ -33,15 +36,22 @@ pub fn seats(family: Family, line: Line) -> List<Seat> {
     if not guests.has(who) { guests.push(who) }
   }
 
-  guests.map(who => Seat { who, favor: line.favor_of(who) })
+  guests.map(who => Seat {
+    who,
+    favor: line.favor_of(who),
+    sharer: line.sharer_with(who),
+    is_hugged: line.is_hugged(who),
+  })
 }
 
-// The rest of a sentence that begins with the guest's name.
+// The rest of a guest's line, which begins with their name.
 pub fn Seat.deed(self, guests: [Seat], names: Names) -> Text {
   first_to_forgive = guests.first_where(it => it.favor is some(:apology(_)))?.who
   first_to_sit_out = guests.first_where(it => it.favor is none and it.who.is_helper())?.who
 
-  match @favor {
+  sentence = match @favor {
+    some(:treat(treat)) if @sharer is some(sharer) =>
+      "shared {treat_name(treat)} with {names.of(sharer)}."
     some(:treat(treat)) => enjoyment(treat)
     some(:apology(from)) if @who == first_to_forgive =>
       "forgave {names.of(from)}, and passed the butter."
@@ -49,6 +59,8 @@ pub fn Seat.deed(self, guests: [Seat], names: Names) -> Text {
     none if @who == first_to_sit_out => "missed the last pull, but was welcome all the same."
     none => without_a_favor(@who)
   }
+
+  if @is_hugged { "{sentence} But a hug was best of all." } else { sentence }
 }
 
 table without_a_favor(who: Who) -> Str {

@@ -59,6 +59,8 @@ pub table treat_rhyme(treat: Treat) -> Str {
   :cheese   => "was paid with a cheese just the size of a pea"
 }
 
+pub fn shared_rhyme(treat: Treat) -> Text { "went halves on {treat_name(treat)}, fair as can be" }
+
 // Whether the words mention this treat, and no other.
 pub spec fn tells_of(words: Str, treat: Treat) -> Bool {
   every other: Treat { words.contains(other.name) == (other == treat) }
@@ -66,3 +68,4 @@ pub spec fn tells_of(words: Str, treat: Treat) -> Bool {
 
 claim every treat: Treat { tells_of(treat_name(treat), treat) }
 claim every treat: Treat { tells_of(treat_rhyme(treat), treat) }
+claim every treat: Treat { tells_of(shared_rhyme(treat), treat) }
