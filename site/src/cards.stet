@@ -1,7 +1,7 @@
 // A card for each helper who has come out, where the player asks, bargains and arranges.
 import icons { Icon }
 import ./art/figure { Portrait }
-import ./art/props { PropIcon }
+import ./art/props { HalvesIcon, HugIcon, PropIcon }
 import ./cast { Who }
 import ./conditions { Demand }
 import ./favors { Bargain }
@@ -45,6 +45,23 @@ view HowToPlay() {
       <b>"Mind the grudges"</b>
       "Drag them about until they’ll all hold on. If one lets go, down you go!"
     </li>
+    if game.tale.family.needs_everyone {
+      <li>
+        <Portrait who={:mouse} mood={:glad}/>
+        <b>"Everyone pulls"</b>
+        "This turnip takes the whole family, so nobody can sit out."
+      </li>
+      <li>
+        <HalvesIcon favor={:treat(:bun)}/>
+        <b>"Share treats"</b>
+        "Two can go halves on a treat, if they stand side by side."
+      </li>
+      <li>
+        <HugIcon/>
+        <b>"Give a hug"</b>
+        "A hug sets one grudge aside. You haven’t many, but you can take them back."
+      </li>
+    }
   </ol>
 }
 

@@ -1,5 +1,6 @@
 // The top of the page: the picture, the storyteller's words and the button that pulls.
 import extra/sortable { Sortable }
+import ./art/props { HugIcon }
 import ./game
 import ./recital
 import ./scene { Helpers, Place, Scene, Tableau, phase_after }
@@ -26,7 +27,10 @@ pub view Field() {
       }
     </Scene>
     <div class="controls">
-      <Gauge strength={game.tale.line.strength()} weight={game.tale.family.weight}/>
+      <div class="tallies">
+        <Gauge strength={game.tale.line.strength()} weight={game.tale.family.weight}/>
+        if game.tale.family.needs_everyone { <HugsLeft count={game.tale.hugs_left()}/> }
+      </div>
       <Teller/>
       <div class="actions">
         if recital.reading is not none {
@@ -82,5 +86,12 @@ view Gauge(strength: Int, weight: Int) {
     <div class="notches" aria-hidden="true">
       for notch in 0..weight { <i class.filled={notch < strength}></i> }
     </div>
+  </div>
+}
+
+view HugsLeft(count: Int) {
+  <div class="hugs-left">
+    <span>"Hugs left: " <b>"{count}"</b></span>
+    for _hug in 0..count { <HugIcon/> }
   </div>
 }

@@ -2,6 +2,7 @@
 import json { Json }
 import storage
 import ./cast { Who }
+import ./everyone { with_everyone }
 import ./favors { Bargain }
 import ./generate { FamilyNumber, TurnipSize, make_family }
 import ./hints { next_hint }
@@ -53,15 +54,16 @@ pub live was_tale_lost =
 pub live telling = @remark else narration.tell(@tale, @names, @size)
 
 fn stand_in() -> Saved {
-  Saved { ..fresh(first_family, :enormous, Names()), is_stand_in: true }
+  Saved { ..fresh(first_family, :enormous, false, Names()), is_stand_in: true }
 }
 
-fn fresh(family_number: FamilyNumber, turnip: TurnipSize, called: Names) -> Saved {
+fn fresh(family_number: FamilyNumber, turnip: TurnipSize, needs_everyone: Bool, called: Names) -> Saved {
+  family = make_family(family_number, turnip)
   Saved {
     number: family_number,
     size: turnip,
     names: called,
-    tale: Tale(make_family(family_number, turnip)),
+    tale: Tale(if needs_everyone { with_everyone(family) } else { family }),
   }
 }
 
@@ -71,9 +73,9 @@ pub fn has_had_a_pull() -> Bool {
   not @tale.attempts.is_empty()
 }
 
-pub fn begin(family_number: FamilyNumber, turnip: TurnipSize, called: Names) {
+pub fn begin(family_number: FamilyNumber, turnip: TurnipSize, needs_everyone: Bool, called: Names) {
   interrupt()
-  @store.set(fresh(family_number, turnip, called))
+  @store.set(fresh(family_number, turnip, needs_everyone, called))
 }
 
 pub fn rename(called: Names) {

@@ -9,6 +9,7 @@ pub view NewTale(on.close) {
   var parent = game.names.parent
   var child = game.names.child
   var size = game.size
+  var needs_everyone = game.tale.family.needs_everyone
   var number = FamilyNumber.of(Random.below(last_family_number) + 1)
 
   live chosen = Names.typed(@parent, @child)
@@ -28,7 +29,7 @@ pub view NewTale(on.close) {
       if not is_agreed { return }
     }
 
-    game.begin(family_number, @size, called)
+    game.begin(family_number, @size, @needs_everyone, called)
     await on.close()
   }
 
@@ -71,6 +72,13 @@ pub view NewTale(on.close) {
           </label>
         }
       </fieldset>
+      <label>
+        <input type="checkbox" aria-label="Everyone pulls" checked={edit @needs_everyone}/>
+        "Everyone pulls"
+        <small class="wide-only">
+          "Nobody sits out. Treats can be shared, and a hug mends a quarrel."
+        </small>
+      </label>
       <label>
         "Family number"
         <input aria-label="Family number" inputmode="numeric" required value={edit @number}/>

@@ -1,5 +1,7 @@
 import test_tabs { css, open_tab, role, wait }
-import ./play { open_ready_to_win, open_small_tale, pull, recruit, teller, win }
+import ./play {
+  begin_with_everyone, open_ready_to_win, open_small_tale, pull, recruit, teller, win,
+}
 
 with test_tabs
 
@@ -203,4 +205,34 @@ test "whatever is typed or pasted stays whole, and is taken just if it has up to
       expect tab.texts(css(".verses b")).has(name) == (length <= 20)
     }
   }
+}
+
+test "Everyone pulls brings a heavier turnip and a hug, and the first page says what's different" {
+  tab = begin_with_everyone(529, "Enormous")
+  expect tab.texts(css(".gauge, .hugs-left")) == ["Strength 4 of 23", "Hugs left: 1"]
+  expect teller(tab).ends_with(
+    "enormous. It would take everyone, with treats to share and hugs to mend quarrels. Give it a pull!"
+  )
+  expect tab.texts(css(".how-to-play b"))[3..] == ["Everyone pulls", "Share treats", "Give a hug"]
+}
+
+test "the box starts as it is in the current tale, and only Begin acts on it" {
+  tab = begin_with_everyone(2144, "Gigantic")
+  tab.reload()
+  tab.click("New tale")
+  expect tab.is_checked("Everyone pulls")
+  tab.click("Everyone pulls")
+  tab.type("The child", "Ada")
+  tab.click("Only change the names")
+  expect tab.texts(css(".gauge, .hugs-left")) == ["Strength 4 of 32", "Hugs left: 4"]
+
+  tab.click("New tale")
+  tab.click("Everyone pulls")
+  tab.click("Enormous")
+  tab.type("Family number", "529")
+  tab.click("Begin")
+  expect tab.texts(css(".gauge, .hugs-left")) == ["Strength 4 of 21"]
+  expect tab.count(css(".how-to-play li")) == 3
+  tab.click("New tale")
+  expect not tab.is_checked("Everyone pulls")
 }

@@ -46,6 +46,17 @@ pub fn rename(tab: BrowserTab, parent: Str, child: Str) {
   tab.click("Only change the names")
 }
 
+// Opens the page for the first time, and begins a tale in which everyone pulls.
+pub fn begin_with_everyone(number: Int, size: Str) -> BrowserTab {
+  tab = open_tab("/")
+  tab.click("New tale")
+  tab.click(size)
+  tab.click("Everyone pulls")
+  tab.type("Family number", "{number}")
+  tab.click("Begin")
+  tab
+}
+
 pub fn teller(tab: BrowserTab) -> Text { tab.texts(css(".teller")).join("") }
 
 pub fn recruit(tab: BrowserTab, name: Str, favor: Str) {

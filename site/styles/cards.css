@@ -28,7 +28,10 @@
   text-wrap: balance;
 }
 
-.how-to-play .portrait { width: 96px; }
+.how-to-play :is(.portrait, .prop-icon) {
+  width: 96px;
+  height: 96px;
+}
 
 .how-to-play b {
   margin: 8px 0 2px;

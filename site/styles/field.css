@@ -41,6 +41,20 @@
   font-weight: 700;
 }
 
+.hugs-left {
+  display: flex;
+  align-items: center;
+  height: 24px;
+  white-space: nowrap;
+}
+
+.hugs-left span { margin-right: 3px; }
+
+.hugs-left .prop-icon {
+  flex: 0 1 22px;
+  min-width: 0;
+}
+
 .notches {
   display: flex;
   gap: 1px;

@@ -1,6 +1,6 @@
 // Each favor stands on the origin, and fits in a square of 44.
 import ../favors { Favor, Treat }
-import ./look { Limb, blue, blush, cream, gold, green, plum, red }
+import ./look { Limb, blue, blush, cream, gold, green, look, plum, red }
 
 pub view Prop(favor: Favor) {
   match favor {
@@ -15,6 +15,42 @@ pub view PropIcon(favor: Favor) {
   <svg class="drawing prop-icon" viewBox="-24 -44 48 48" aria-hidden="true">
     <Prop favor={favor}/>
   </svg>
+}
+
+// Half of a treat on half of a plate, whose cut edge runs down through the origin. The left half is
+// at side -1, and the right at side 1.
+pub view Half(favor: Favor, side: Int) {
+  <g class="half" data-side={side}>
+    <path d="M0 -28a28 28 0 0 {Int(side > 0)} 0 56" fill={cream} stroke={blue} stroke-width="6" stroke-linecap="butt"/>
+    <svg x={11 * side - 11} y="-22" width="22" height="46" viewBox="{11 * side - 11} -42 22 46">
+      <Prop favor={favor}/>
+    </svg>
+  </g>
+}
+
+pub view HalvesIcon(favor: Favor) {
+  <svg class="drawing prop-icon" viewBox="-36 -36 72 72" aria-hidden="true">
+    for side in [-1, 1] {
+      <g transform="translate({5 * side} 0)"><Half favor={favor} side={side}/></g>
+    }
+  </svg>
+}
+
+// The child's yellow sleeves, around a heart that's centered on the origin.
+pub view Hug() {
+  <g class="hug">
+    <path d="M0 28q-40 -24 -29 -46q14 -16 29 2q15 -18 29 -2q11 22 -29 46z" fill={red}/>
+    for side in [-1, 1] {
+      <g transform="scale({side} 1)">
+        <Limb path="M33 -6q0 {16 + 4 * side} -26 {12 + 4 * side}" color={gold} width={8}/>
+        <circle cx="6" cy={6 + 4 * side} r="6" fill={look(:child).skin}/>
+      </g>
+    }
+  </g>
+}
+
+pub view HugIcon() {
+  <svg class="drawing prop-icon" viewBox="-40 -38 80 80" aria-hidden="true"><Hug/></svg>
 }
 
 view TreatShape(treat: Treat) {
