@@ -3,10 +3,11 @@ import icons { Icon }
 import ./art/figure { Portrait }
 import ./art/props { HalvesIcon, HugIcon, PropIcon }
 import ./cast { Who }
-import ./conditions { Demand }
+import ./conditions { Demand, is_parted_from_sharer }
 import ./favors { Bargain }
 import ./game
-import ./speech { favor_name, pastime, stated }
+import ./names { capitalized }
+import ./speech { favor_name, pastime, stated, stated_sharing }
 
 pub view Cards() {
   live present = game.tale.present()
@@ -22,7 +23,7 @@ pub view Cards() {
       }
     </header>
     if @present.is_empty() { <HowToPlay/> }
-    <div class="cards">
+    <div class="cards" class.roomy={game.tale.family.needs_everyone}>
       for who in @present { <Card who={who}/> }
     </div>
   </section>
@@ -86,6 +87,9 @@ view Card(who: Who) {
         who={who}
         mood={if @is_cross { :cross } else if @is_in_line { :glad } else { :calm }}
       />
+      if game.tale.line.is_hugged(who) {
+        <span class="hugged-mark" role="img" aria-label="Hugged"><HugIcon/></span>
+      }
       <hgroup>
         <h3>{game.names.heading(who)}</h3>
         <p>"Strength {who.strength}"</p>
@@ -103,6 +107,7 @@ view Card(who: Who) {
         for demand in game.tale.family.demands_of(who) key demand.condition {
           <Saying demand={demand}/>
         }
+        <Sharing who={who}/>
       </ul>
       <div class="offers">
         for i, offer in @offers key offer.favor {
@@ -119,40 +124,109 @@ view Card(who: Who) {
 }
 
 view Saying(demand: Demand) {
-  live is_broken = demand.is_broken(game.tale.line)
+  live is_broken = demand.is_upsetting(game.tale.line)
+  live is_hugged = game.tale.line.hugs.has(demand)
 
-  <li class.broken={@is_broken}>
+  <li class.broken={@is_broken} class.hugged={@is_hugged}>
     <q>{stated(demand.condition, game.names)}</q>
-    if @is_broken {
-      <span role="img" aria-label="Not met"><Icon name={icons.cloud_lightning}/></span>
+    if @is_hugged {
+      <span role="img" aria-label="Set aside with a hug"><HugIcon/></span>
     } else if game.tale.line.has(demand.who) {
-      <span role="img" aria-label="Met"><Icon name={icons.check}/></span>
+      <Verdict is_broken={@is_broken}/>
+    }
+    if game.tale.family.needs_everyone
+        and demand.condition.yields_to_a_hug()
+        and not game.tale.is_won() {
+      <HugButton demand={demand} is_hugged={@is_hugged}/>
     }
   </li>
 }
 
-view Offer(offer: Bargain) {
-  live rivals = game.tale.line.rivals_for(offer)
-  live words = favor_name(offer.favor, game.names)
-  live warning = if @rivals.first() is some(rival) {
-    "{game.names.heading(rival)} has it"
+view Sharing(who: Who) {
+  sharer = game.tale.line.sharer_with(who) else return
+  favor = game.tale.line.favor_of(who) else return
+  is_parted = is_parted_from_sharer(who, game.tale.line)
+
+  <li class="sharing" class.broken={is_parted}>
+    <HalvesIcon favor={favor}/>
+    <Portrait who={sharer} mood={if is_parted { :cross } else { :glad }}/>
+    <q>{stated_sharing(sharer, game.names)}</q>
+    <Verdict is_broken={is_parted}/>
+  </li>
+}
+
+view Verdict(is_broken: Bool) {
+  if is_broken {
+    <span role="img" aria-label="Not met"><Icon name={icons.cloud_lightning}/></span>
   } else {
-    ""
+    <span role="img" aria-label="Met"><Icon name={icons.check}/></span>
   }
+}
+
+view HugButton(demand: Demand, is_hugged: Bool) {
+  live whom = "{game.names.of(demand.who)}, who says, ‘{stated(demand.condition, game.names)}’"
 
   <button
-    aria-label="Give {game.names.of(offer.who)} {@words}"
-    aria-description={@warning}
-    aria-pressed={game.tale.line.bargains.has(offer)}
-    disabled={game.tale.is_won()}
-    on.click={game.strike(offer)}
+    class="tile"
+    aria-label={if is_hugged { "Take back the hug from {@whom}" } else { "Hug {@whom}" }}
+    disabled={not is_hugged and not game.tale.can_hug(demand)}
+    on.click={
+      if is_first_click(event.click_count) {
+        if is_hugged { game.take_back(demand) } else { game.hug(demand) }
+      }
+    }
   >
-    <PropIcon favor={offer.favor}/>
-    <span>
-      {@words} if @warning != "" { <small>{@warning}</small> }
-    </span>
+    if is_hugged {
+      <Icon name={icons.undo_2}/>
+      "Take back"
+    } else {
+      <HugIcon/>
+      "Hug"
+    }
   </button>
 }
+
+view Offer(offer: Bargain) {
+  live rivals = game.tale.line.rivals_for(offer)
+  live is_taken_up = game.tale.line.bargains.has(offer)
+  live words = favor_name(offer.favor, game.names)
+  live others = capitalized(game.names.listed(@rivals))
+  live warning = match @rivals.size {
+    0 => ""
+    1 => if @is_taken_up { "{@others} has half" } else { "{@others} has it" }
+    else => "{@others} have it"
+  }
+
+  <div class="offer">
+    <button
+      aria-label="Give {game.names.of(offer.who)} {@words}"
+      aria-description={@warning}
+      aria-pressed={@is_taken_up and @rivals.is_empty()}
+      disabled={game.tale.is_won()}
+      on.click={game.strike(offer)}
+    >
+      <PropIcon favor={offer.favor}/>
+      <span>
+        {@words} if @warning != "" { <small>{@warning}</small> }
+      </span>
+    </button>
+    if game.tale.can_share(offer) {
+      <button
+        class="tile"
+        aria-label="Let {game.names.of(offer.who)} share {@words}"
+        aria-pressed={@is_taken_up}
+        disabled={game.tale.is_won()}
+        on.click={if is_first_click(event.click_count) { game.share(offer) }}
+      >
+        <HalvesIcon favor={offer.favor}/>
+        "Share"
+      </button>
+    }
+  </div>
+}
+
+// The second half of a double click would undo a hug, or land on another Share as the card grows.
+fn is_first_click(click_count: Int) -> Bool { click_count < 2 }
 
 view Moves(who: Who, place: Int) {
   live name = game.names.of(who)

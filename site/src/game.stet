@@ -2,6 +2,7 @@
 import json { Json }
 import storage
 import ./cast { Who }
+import ./conditions { Demand }
 import ./everyone { with_everyone }
 import ./favors { Bargain }
 import ./generate { FamilyNumber, TurnipSize, make_family }
@@ -131,6 +132,22 @@ pub fn strike(bargain: Bargain) {
   move_on()
   if not rivals.is_empty() { @remark = narration.walkout(rivals, bargain, @names) }
   @store.change(it => it.tale.strike(bargain))
+}
+
+pub fn share(bargain: Bargain) {
+  if @tale.line.bargains.has(bargain) { return }
+  move_on()
+  @store.change(it => it.tale.share(bargain))
+}
+
+pub fn hug(demand: Demand) {
+  move_on()
+  @store.change(it => it.tale.hug(demand))
+}
+
+pub fn take_back(demand: Demand) {
+  move_on()
+  @store.change(it => it.tale.take_back(demand))
 }
 
 pub fn dismiss(who: Who) {

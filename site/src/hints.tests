@@ -1,7 +1,7 @@
 import random
 import test_tabs { BrowserTab, css, open_tab }
 import ./generate { FamilyNumber, TurnipSize, make_family }
-import ./play { open_small_tale, pull, recruit, teller }
+import ./play { begin_with_everyone, open_small_tale, pull, recruit, teller }
 import ./refrain { recitation }
 import ./samples { deal, fiddle, gathering, small_family }
 import ./winnable { follow_hint }
@@ -140,6 +140,37 @@ fn press_for(tab: BrowserTab, hint: Hint, tale: Tale) {
       for _ in to..from { tab.click("Move {who.title} forward") }
     }
     :dismiss(who) => tab.click("Let {who.title} sit out")
-    :share(_) | :hug(_) | :take_back(_) => panic("an ordinary tale has no shares or hugs")
+    :share(bargain) =>
+      tab.click("Let {bargain.who.title} share {favor_name(bargain.favor, Names())}")
+    :hug(demand) => tab.click("Hug {speaker(demand)}")
+    :take_back(demand) => tab.click("Take back the hug from {speaker(demand)}")
   }
+}
+
+fn speaker(demand: Demand) -> Text {
+  "{demand.who.title}, who says, ‘{stated(demand.condition, Names())}’"
+}
+
+test "the page has a button for each hint when everyone pulls, with both hugs spent amiss"
+    with test_tabs {
+  set_time_limit(2m)
+  tab = begin_with_everyone(60, "Enormous")
+  var tale = Tale(gathering(60, :enormous).family), taken_back = 0
+  while not tale.is_won() {
+    hint = next_hint(tale)
+    if hint is :take_back(_) { taken_back += 1 }
+    press_for(tab, hint, tale)
+    follow_hint(edit tale)
+    for demand in tale.family.demands.filter(it => not tale.family.winning_line.hugs.has(it)) {
+      if taken_back == 0 and tale.can_hug(demand) and not tale.line.hugs.has(demand) {
+        press_for(tab, :hug(demand), tale)
+        tale.hug(demand)
+      }
+    }
+
+    expect tab.texts(css(".verses li"))
+      == recitation(tale.family, tale.line, Names(), tale.outcome())
+  }
+
+  expect tab.is_visible("To supper!") and taken_back == 2
 }

@@ -77,8 +77,9 @@ pub fn win(tab: BrowserTab) {
 }
 
 // Opens the page for the first time, on family 529, and plays until one more pull would win.
-pub fn open_ready_to_win() -> BrowserTab {
-  tab = open_tab("/")
+pub fn open_ready_to_win() -> BrowserTab { line_up_six(open_tab("/")) }
+
+fn line_up_six(take tab: BrowserTab) -> BrowserTab {
   for _ in 0..3 { pull(tab) }
   recruit(tab, "the donkey", "the honey pot")
   recruit(tab, "Granny Dot", "the sticky bun")
@@ -86,5 +87,23 @@ pub fn open_ready_to_win() -> BrowserTab {
   recruit(tab, "the mouse", "the cheese")
   recruit(tab, "Uncle Boris", "the seashell")
   recruit(tab, "Cousin Tilly", "a sorry from Granny Dot")
+  tab
+}
+
+// Begins family 529 with everyone needed, and lines up those who would win its ordinary tale.
+pub fn open_without_the_goose() -> BrowserTab { line_up_six(begin_with_everyone(529, "Enormous")) }
+
+pub const fig_and_wish = "Cousin Fig, who says, ‘I’ll only pull next to Granny Dot.’"
+
+// Goes on until one more pull would win, with the bun shared and Cousin Fig hugged.
+pub fn open_all_ready_to_win() -> BrowserTab {
+  tab = open_without_the_goose()
+  pull(tab)
+  tab.click("Ask the goose")
+  tab.click("Let the goose share the sticky bun")
+  pull(tab)
+  for _ in 0..4 { tab.click("Move the goose forward") }
+  pull(tab)
+  tab.click("Hug {fig_and_wish}")
   tab
 }

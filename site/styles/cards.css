@@ -15,6 +15,8 @@
   padding: 0;
 }
 
+.cards.roomy { grid-template-columns: repeat(auto-fill, minmax(min(100%, 19rem), 1fr)); }
+
 .how-to-play li {
   display: grid;
   place-content: start center;
@@ -132,6 +134,26 @@
   color: white;
 }
 
+.demands .hugged { background: #fde3dc; }
+.demands .sharing:not(.broken) { background: #e1edf8; }
+.demands .sharing .portrait { width: 30px; }
+.demands .sharing q { flex: 1; }
+
+/* The words keep their width whatever is beside them, so that no button moves under a finger. */
+.demands li:has(.tile) { padding: 3px 3px 3px 8px; }
+
+.demands li:has(.tile) q {
+  width: calc(100% - 80px);
+  margin-right: auto;
+}
+
+.demands li:has(.tile) > span .prop-icon { width: 22px; }
+
+.hugged-mark {
+  align-self: end;
+  margin: 0 -4px -4px -30px;
+}
+
 .offers {
   display: grid;
   grid-template-columns: 3.3rem minmax(0, 1fr);
@@ -145,7 +167,14 @@
   text-align: right;
 }
 
+.offer {
+  display: flex;
+  gap: 4px;
+}
+
 .offers button {
+  flex: 1;
+  min-width: 0;
   justify-content: start;
   gap: 6px;
   height: auto;
@@ -172,6 +201,28 @@
   display: block;
   color: var(--temper);
   font-size: 0.76rem;
+}
+
+/* A small button with a picture above its word. */
+.helper .tile {
+  flex: none;
+  flex-direction: column;
+  justify-content: center;
+  gap: 0;
+  width: 46px;
+  height: auto;
+  min-height: 46px;
+  padding: 1px;
+  font-size: 0.76rem;
+  line-height: 1;
+  text-align: center;
+  white-space: normal;
+}
+
+.demands .tile {
+  border: 1px solid #c9b48f;
+  background: white;
+  color: var(--ink);
 }
 
 .prop-icon {
