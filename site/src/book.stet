@@ -114,7 +114,9 @@ view Cover(reading: Int?) {
       for who in game.tale.family.helpers { <Portrait who={who} mood={:cross}/> }
     </div>
   </div>
-  <p class="caption" class.reciting={reading == 0}>{opening(game.tale.family, game.names, game.size)}</p>
+  <p class="caption" class.reciting={reading == 0}>
+    {opening(game.tale.family, game.names, game.size)}
+  </p>
 }
 
 view Attempt(number: Size, reading: Int?) {

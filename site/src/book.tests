@@ -1,5 +1,5 @@
 import test_tabs { css, wait }
-import ./play { open_long_tale, open_small_tale, teller, win }
+import ./play { open_all_ready_to_win, open_long_tale, open_small_tale, pull, teller, win }
 
 with test_tabs
 
@@ -165,5 +165,29 @@ test "supper's couplet breaks at each half line on a phone, and is two lines whe
     boxes = tab.bounding_boxes(css(".closing span"))
     expect boxes.all(box => box.height < 30.0)
     expect boxes.map(box => ((box.y - boxes[0].y) / 24.0).round()) == rows.map(row => F64(row))
+  }
+}
+
+test "each page shows and tells the shares and hugs as they stood, and a hug alone earns a page" {
+  set_time_limit(2m)
+  tab = open_all_ready_to_win()
+  pull(tab)
+  tab.click("To supper!")
+  expect tab.is_visible("Page 7 of 7")
+  expect tab.texts(css(".guests li"))[3..6] == [
+    "Cousin Fig flew the kite without leaving the table. But a hug was best of all.",
+    "The goose shared the sticky bun with Granny Dot.",
+    "Granny Dot shared the sticky bun with the goose.",
+  ]
+  expect tab.count(css(".feast [data-who=fig] .hug")) == 1
+
+  for page in 1..=7 {
+    tab.click(if page == 1 { "Read from the start" } else { "Turn the page" })
+    expect tab.is_visible("Page {page} of 7")
+    expect tab.has_text(css(".open"), "It would take everyone") == (page == 1)
+    expect tab.has_text(css(".open"), "went halves") == (4 <= page <= 6)
+    expect tab.has_text(css(".open"), "until a hug") == (page == 6)
+    expect tab.count(css(".open .half")) == if page >= 4 { 2 } else { 0 }
+    expect tab.count(css(".open .hug")) == Int(page >= 6)
   }
 }

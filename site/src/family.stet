@@ -68,7 +68,10 @@ pub fn Family.around(
 // The same family with a turnip that takes them all, or none if this line doesn't show how.
 pub fn Family.needing_everyone(self, line: Line) -> Family? {
   claim if result is some(family) {
-    family.needs_everyone and family.helpers == @helpers and family.offers == @offers and family.demands == @demands
+    family.needs_everyone
+      and family.helpers == @helpers
+      and family.offers == @offers
+      and family.demands == @demands
   }
 
   is_answer = @helpers.all(who => line.has(who))
@@ -80,7 +83,9 @@ pub fn Family.needing_everyone(self, line: Line) -> Family? {
 }
 
 // How many hugs the child has to give.
-pub fn Family.hugs(self) -> Int { if @needs_everyone { max(@winning_line.hugs.size, 1) } else { 0 } }
+pub fn Family.hugs(self) -> Int {
+  if @needs_everyone { max(@winning_line.hugs.size, 1) } else { 0 }
+}
 
 fn outcome(demands: [Demand], weight: Int, line: Line) -> Outcome {
   if demands.any(demand => demand.is_upsetting(line)) { return :tumbled }
@@ -116,7 +121,9 @@ pub fn Family.sulkers(self, line: Line) -> List<Who> {
 
 // Whether this line's shares and hugs are within the rules.
 pub fn Family.allows(self, line: Line) -> Bool {
-  (@needs_everyone or line.is_ordinary()) and line.hugs.size <= @hugs() and line.hugs.all(hug => @demands.has(hug))
+  (@needs_everyone or line.is_ordinary())
+    and line.hugs.size <= @hugs()
+    and line.hugs.all(hug => @demands.has(hug))
 }
 
 pub fn Family.demands_of(self, who: Who) -> List<Demand> {

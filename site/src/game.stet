@@ -58,7 +58,12 @@ fn stand_in() -> Saved {
   Saved { ..fresh(first_family, :enormous, false, Names()), is_stand_in: true }
 }
 
-fn fresh(family_number: FamilyNumber, turnip: TurnipSize, needs_everyone: Bool, called: Names) -> Saved {
+fn fresh(
+  family_number: FamilyNumber,
+  turnip: TurnipSize,
+  needs_everyone: Bool,
+  called: Names,
+) -> Saved {
   family = make_family(family_number, turnip)
   Saved {
     number: family_number,

@@ -2,7 +2,7 @@
 import json
 import test_tabs { BrowserTab, css, open_tab, wait }
 import ./generate { TurnipSize, make_family }
-import ./samples { small_family }
+import ./samples { gathering, small_family }
 import ./tale { Tale }
 import ./voice { Voice }
 import ./winnable { follow_hints }
@@ -21,6 +21,13 @@ pub fn open_small_tale() -> BrowserTab { open_tale(Tale(small_family()), :big) }
 // Opens the page on a tale that's been won, and whose book has long pages.
 pub fn open_long_tale() -> BrowserTab {
   var tale = Tale(make_family(1, :gigantic))
+  follow_hints(edit tale)
+  open_tale(tale, :gigantic)
+}
+
+// Opens the page on a gigantic tale in which everyone pulls, and which the hints have won.
+pub fn open_line_of_eleven(number: Int) -> BrowserTab {
+  var tale = gathering(number, :gigantic)
   follow_hints(edit tale)
   open_tale(tale, :gigantic)
 }

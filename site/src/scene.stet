@@ -1,5 +1,5 @@
 // The picture of the line and the turnip.
-import ./art/figure { Figure, Pose }
+import ./art/figure { Figure, HalfOnString, Pose, stride }
 import ./art/garden { Backdrop, Turnip }
 import ./art/head { Mood }
 import ./cast { Who }
@@ -65,17 +65,29 @@ pub view Helpers(tableau: Tableau) {
 pub view Place(tableau: Tableau, who: Who) {
   live is_sulking = tableau.family.lets_go(who, tableau.line)
 
+  live favor = tableau.line.favor_of(who)
+  live sharer = tableau.line.sharer_with(who)
+
   // Where the names take turns on two rows, the parent's is on the lower, clear of the turnip.
   live is_lower = tableau.line.everyone().find(who) is some(place) and place % 2 == 0
 
   <div class="place" class.lower={@is_lower} class.reciting={tableau.spotlight == who}>
     <svg class="drawing" viewBox="-50 -230 100 230" aria-hidden="true">
+      if @sharer is some(sharer) and @favor is some(favor) {
+        is_behind = tableau.line.helpers().first_where(it => it == who or it == sharer) == sharer
+        <HalfOnString
+          favor={favor}
+          reach={if is_behind { stride / 2.0 } else { -stride / 2.0 }}
+          height={238.0}
+        />
+      }
       <g class={if @is_sulking { "sulker" } else { "lean puller" }}>
         <Figure
           who={who}
           pose={if @is_sulking { :sulking } else { tableau.phase.pose }}
           mood={if @is_sulking { :cross } else { tableau.phase.mood }}
-          favor={tableau.line.favor_of(who)}
+          favor={if @sharer is none { @favor } else { none }}
+          is_hugged={tableau.line.is_hugged(who)}
           held_by={tableau.holder_of(who)}
         />
       </g>

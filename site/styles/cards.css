@@ -15,7 +15,7 @@
   padding: 0;
 }
 
-.cards.roomy { grid-template-columns: repeat(auto-fill, minmax(min(100%, 19rem), 1fr)); }
+.cards.roomy { grid-template-columns: repeat(auto-fill, minmax(min(100%, 18rem), 1fr)); }
 
 .how-to-play li {
   display: grid;

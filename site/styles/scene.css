@@ -32,6 +32,9 @@
   overflow: visible;
 }
 
+/* This is what cuts a treat in half. */
+.stage .half svg { overflow: hidden; }
+
 .backdrop {
   position: absolute;
   z-index: -2;
@@ -146,6 +149,9 @@
   pointer-events: none;
   animation: appear 0.35s cubic-bezier(0.3, 1.8, 0.6, 1);
 }
+
+/* Over the parent and the child, it can't cover a shared treat. */
+.stage:has(.half) .noise { left: calc(50% + (50 * var(--people) - 200) * var(--unit)); }
 
 /* Everyone leans by the same angle from the ground, so hands stay on the coats that they hold. */
 .lean { transform: skewX(var(--lean)); }

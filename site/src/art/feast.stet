@@ -1,7 +1,7 @@
 // The supper table, out under the lanterns.
 import ../names { Names }
 import ../supper { Seat }
-import ./figure { Figure }
+import ./figure { Figure, HalfOnString }
 import ./look { Limb, blue, cream, gold, green, look, plum, red }
 
 // The table is an ellipse, and the guests sit along its far edge.
@@ -21,7 +21,18 @@ pub view Feast(seats: [Seat], names: Names) {
       <g class="drawing">
         for i, seat in seats {
           (x, y) = position(i, @spacing)
-          <g transform="translate({x} {y})"><Guest seat={seat} is_cheering={i % 2 == 0}/></g>
+          <g transform="translate({x} {y})">
+            if seats.find_where(it => it.who == seat.sharer) is some(other)
+                and seat.favor is some(favor) {
+              (other_x, other_y) = position(other, @spacing)
+              <HalfOnString
+                favor={favor}
+                reach={(other_x - x) / 2.0}
+                height={190.0 + (y - other_y) / 2.0}
+              />
+            }
+            <Guest seat={seat} is_cheering={i % 2 == 0}/>
+          </g>
         }
         <ellipse cy={table_y} rx={table_half_width} ry={table_half_depth} fill={cloth}/>
         <path class="more-cloth" d="M-660 {table_y}h1320v320h-1320z" fill={cloth} stroke="none"/>
@@ -67,13 +78,17 @@ view Evening() {
 }
 
 view Guest(seat: Seat, is_cheering: Bool) {
+  // A small guest stands on the chair to show a hug, which the table would hide.
+  lift = if seat.is_hugged { 66.0 * max(0.9 - look(seat.who).stature, 0.0) } else { 0.0 }
+
   <rect x="-42" y="-74" width="84" height="130" rx="18" fill="#a9744a"/>
-  <g transform="translate(0 {44.0 * look(seat.who).stature}) scale(1.12)">
+  <g transform="translate(0 {44.0 * look(seat.who).stature - lift}) scale(1.12)">
     <Figure
       who={seat.who}
       pose={if is_cheering { :waving } else { :standing }}
       mood={:glad}
-      favor={seat.favor}
+      favor={if seat.sharer is none { seat.favor } else { none }}
+      is_hugged={seat.is_hugged}
     />
   </g>
 }

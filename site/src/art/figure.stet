@@ -3,7 +3,7 @@ import ../cast { Who }
 import ../favors { Favor }
 import ./head { Head, Mood }
 import ./look { Limb, blue, cream, gold, ink, look, red }
-import ./props { Prop }
+import ./props { Half, Hug, Prop }
 
 // How far apart neighbors in the line stand.
 pub const stride = 100.0
@@ -13,7 +13,14 @@ const grip_y = -72.0
 
 pub type Pose = standing | pulling | sulking | waving
 
-pub view Figure(who: Who, pose: Pose, mood: Mood, favor: Favor? = none, held_by: Who? = none) {
+pub view Figure(
+  who: Who,
+  pose: Pose,
+  mood: Mood,
+  favor: Favor? = none,
+  held_by: Who? = none,
+  is_hugged: Bool = false,
+) {
   <g
     class="figure"
     data-who={who.name}
@@ -37,7 +44,21 @@ pub view Figure(who: Who, pose: Pose, mood: Mood, favor: Favor? = none, held_by:
         }
       </g>
     </g>
+
+    // A hug is the same size for everyone, so that it can be seen on the mouse too.
+    if is_hugged {
+      <g transform="translate(0 -100) scale({1.05 / look(who).stature}) translate(0 22)"><Hug/></g>
+    }
   </g>
+}
+
+// A sharer's half flies from a string, at the edge of their place that's toward the other sharer,
+// which is to the right if `reach` is positive. So it makes a whole when they're side by side.
+pub view HalfOnString(favor: Favor, reach: F64, height: F64) {
+  side = if reach > 0.0 { -1 } else { 1 }
+
+  <path d="M0 -45L{reach} {-height}" stroke={blue} stroke-width="5"/>
+  <g transform="translate({reach} {-height}) scale(1.35)"><Half favor={favor} side={side}/></g>
 }
 
 // Head and shoulders, at the same size for everyone.

@@ -21,7 +21,13 @@ pub view PropIcon(favor: Favor) {
 // at side -1, and the right at side 1.
 pub view Half(favor: Favor, side: Int) {
   <g class="half" data-side={side}>
-    <path d="M0 -28a28 28 0 0 {Int(side > 0)} 0 56" fill={cream} stroke={blue} stroke-width="6" stroke-linecap="butt"/>
+    <path
+      d="M0 -28a28 28 0 0 {Int(side > 0)} 0 56"
+      fill={cream}
+      stroke={blue}
+      stroke-width="6"
+      stroke-linecap="butt"
+    />
     <svg x={11 * side - 11} y="-22" width="22" height="46" viewBox="{11 * side - 11} -42 22 46">
       <Prop favor={favor}/>
     </svg>
@@ -39,7 +45,9 @@ pub view HalvesIcon(favor: Favor) {
 // The child's yellow sleeves, around a heart that's centered on the origin.
 pub view Hug() {
   <g class="hug">
-    <path d="M0 28q-40 -24 -29 -46q14 -16 29 2q15 -18 29 -2q11 22 -29 46z" fill={red}/>
+    heart = "M0 28q-40 -24 -29 -46q14 -16 29 2q15 -18 29 -2q11 22 -29 46z"
+    <path d={heart} stroke={cream} stroke-width="12"/>
+    <path d={heart} fill={red}/>
     for side in [-1, 1] {
       <g transform="scale({side} 1)">
         <Limb path="M33 -6q0 {16 + 4 * side} -26 {12 + 4 * side}" color={gold} width={8}/>
