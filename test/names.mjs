@@ -60,11 +60,17 @@ async function checkEveryWindow(page, { names }) {
 }
 
 await withPage(async (page) => {
-  // There's a supper of each size. Family 11 has Grandpa, whose name has the widest word.
-  const families = [[1, "Gigantic"], [529, "Enormous"], [11, "Big"]];
-  for (const [i, [number, size]] of families.entries()) {
+  // There's a supper of each size. Families 11 and 2144 have Grandpa, whose name has the widest word.
+  const families = [
+    { number: 1, size: "Gigantic" },
+    { number: 529, size: "Enormous" },
+    { number: 11, size: "Big" },
+    { number: 2144, size: "Gigantic", everyonePulls: true },
+    { number: 1, size: "Gigantic", everyonePulls: true },
+  ];
+  for (const [i, family] of families.entries()) {
     const everyLength = (answer) => answer.map((_, length) => answer.slice(0, length));
-    const won = { ...(await page.wonTale(number, size, everyLength)), names: readers[i] };
+    const won = { ...(await page.wonTale(family, everyLength)), names: readers[i % 3] };
 
     // Before it's won, the helpers in the garden are in a list that can be dragged.
     const unwon = { ...won, tale: { ...won.tale, attempts: won.tale.attempts.slice(0, -1) } };

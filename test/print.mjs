@@ -25,10 +25,10 @@ async function checkBook(page, title, saved, pages) {
   }
 }
 
-// There's a page for each length of line, and no family has longer ones. Every helper has two long
-// grudges, the most that anyone is dealt, and they all let go, which makes the longest caption.
+// There's a page for each length of line, and no ordinary tale has longer ones. Every helper has two
+// long grudges, the most that anyone is dealt, and they all let go, which makes the longest caption.
 async function longestTale(page) {
-  const saved = await page.wonTale(1, "Gigantic", (answer) => {
+  const saved = await page.wonTale({ number: 1, size: "Gigantic" }, (answer) => {
     const shuffled = [1, 3, 5, 0, 2, 4, 6].map((place) => answer[place]);
     return shuffled.map((_, last) => shuffled.slice(0, last + 1));
   });
@@ -38,6 +38,27 @@ async function longestTale(page) {
     { who, condition: { next_to: line[place - 1] ?? "child" } },
     { who, condition: { wont_be_held_by: "dog" } },
   ]);
+  return saved;
+}
+
+// The same for lines of up to eleven. Four of the grudges last until a hug, and no child has more.
+async function longestTaleOfAll(page) {
+  const choice = { number: 2144, size: "Gigantic", everyonePulls: true };
+  const saved = await page.wonTale(choice, (answer) => {
+    const shuffled = [1, 3, 5, 7, 0, 2, 4, 6, 8].map((place) => answer[place]);
+    return shuffled.map((_, last) => shuffled.slice(0, last + 1));
+  });
+  const { family, attempts } = saved.tale;
+  const line = family.winning_line.bargains.map((bargain) => bargain.who);
+  const hugs = [1, 3, 5, 7].map((place) => ({ who: line[place], condition: { next_to: "granny" } }));
+  family.demands = line.flatMap((who, place) => [
+    { who, condition: { next_to: line[place - 1] ?? "child" } },
+    hugs.find((hug) => hug.who === who) ?? { who, condition: { wont_be_held_by: "dog" } },
+  ]);
+  for (const attempt of attempts) {
+    attempt.hugs = hugs.filter((hug) => attempt.bargains.some((it) => it.who === hug.who));
+  }
+
   return saved;
 }
 
@@ -68,13 +89,16 @@ async function shortPagedTale(page) {
 
 await withPage(async (page) => {
   await checkBook(page, "Short pages", await shortPagedTale(page), 5);
-  await checkBook(page, "A line of nine", await page.wonTale(1, "Gigantic"), 4);
+  await checkBook(page, "A line of nine", await page.wonTale({ number: 1, size: "Gigantic" }), 4);
+  const everyone = { number: 1, size: "Gigantic", everyonePulls: true };
+  await checkBook(page, "A line of eleven", await page.wonTale(everyone), 4);
 
-  const longest = await longestTale(page);
+  const [longest, ofAll] = [await longestTale(page), await longestTaleOfAll(page)];
   for (const names of [
     { parent: "Great-Grandma Hattie", child: "Maximiliana Wilhelma" },
     { parent: "🐻".repeat(20), child: "W".repeat(20) },
   ]) {
     await checkBook(page, `The longest pages, with ${names.child}`, { ...longest, names }, 11);
+    await checkBook(page, `The longest of all, with ${names.child}`, { ...ofAll, names }, 13);
   }
 });

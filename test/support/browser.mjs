@@ -116,19 +116,25 @@ class Page {
     return this.run(() => JSON.parse(localStorage.turnip));
   }
 
-  // The save of a family that's been won. Five pulls bring everyone out, and then it has a pull for
-  // each line that `linesFor` makes from the winning bargains, and the pull that wins.
-  async wonTale(number, size, linesFor = () => []) {
+  // Opens the page with no save, and fills in New tale.
+  async chooseFamily({ number, size, everyonePulls = false }) {
     await this.open(null);
     await this.use("New tale");
     await this.use(size);
+    if (everyonePulls) await this.use("Everyone pulls");
     await this.use("Family number", `${number}`);
+  }
+
+  // The save of a family that's been won. Five pulls bring everyone out, and then it has a pull for
+  // each line that `linesFor` makes from the winning bargains, and the pull that wins.
+  async wonTale(choice, linesFor = () => []) {
+    await this.chooseFamily(choice);
     await this.use("Begin");
     const saved = await this.saved();
     const { family } = saved.tale;
-    const answer = family.winning_line.bargains;
-    const lines = [[], [], [], [], [], ...linesFor(answer), answer];
-    const attempts = lines.map((bargains) => ({ bargains }));
-    return { ...saved, tale: { family, asked: family.helpers, line: attempts.at(-1), attempts } };
+    const line = family.winning_line;
+    const lines = [[], [], [], [], [], ...linesFor(line.bargains)];
+    const attempts = [...lines.map((bargains) => ({ bargains })), line];
+    return { ...saved, tale: { family, asked: family.helpers, line, attempts } };
   }
 }
