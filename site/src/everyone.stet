@@ -57,21 +57,22 @@ fn every_deal(family: Family) -> List<Line> {
   deals
 }
 
-// Tries each order of the helpers from this place back, until these hugs are enough for one. If
-// they never are, the line is left as it was.
-fn arrange(edit line: Line, place: Int, demands: [Demand], hugs: Int) -> Bool {
+// Tries each order of the helpers from this place back, until these hugs are enough for the demands
+// that are still open. If they never are, the line is left as it was.
+fn arrange(edit line: Line, place: Int, open: [Demand], hugs: Int) -> Bool {
   if hugs < 0 { return false }
-  if place == line.bargains.size {
-    return hugs_to_hold(line, place - 1, demands) is some(needed) and needed <= hugs
-  }
+  if place == line.bargains.size { return open.count(it => it.is_broken(line)) <= hugs }
 
+  // Filling this place gives whoever is in front both their neighbors, which settles any demand
+  // that's by them or about them.
+  front = line.everyone()[place + 1]
+  settled = open.filter(it => it.who == front or it.condition.subject() == front)
+  rest = open.filter(it => not settled.has(it))
   for from in place..line.bargains.size {
     who = line.bargains[from].who
     line.move(who, place)
-
-    // The helper in front now knows both of their neighbors.
-    if hugs_to_hold(line, place - 1, demands) is some(needed)
-        and arrange(edit line, place + 1, demands, hugs - needed) {
+    hugs_left = hugs - settled.count(it => it.is_broken(line))
+    if not is_parted_from_sharer(front, line) and arrange(edit line, place + 1, rest, hugs_left) {
       return true
     }
 
@@ -79,12 +80,4 @@ fn arrange(edit line: Line, place: Int, demands: [Demand], hugs: Int) -> Bool {
   }
 
   false
-}
-
-// How many hugs it takes for whoever is at this place to hold on, or none if hugs wouldn't do it.
-fn hugs_to_hold(line: Line, place: Int, demands: [Demand]) -> Int? {
-  if place < 0 { return 0 }
-  who = line.bargains[place].who
-  if is_parted_from_sharer(who, line) { return none }
-  demands.count(it => it.who == who and it.is_broken(line))
 }
