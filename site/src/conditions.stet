@@ -2,7 +2,7 @@
 import json { Json }
 import ./cast { Who }
 import ./favors { Treat }
-import ./line { Line, have_same_favor }
+import ./line { Line }
 
 pub type Condition =
   | wont_hold(Who)
@@ -55,13 +55,18 @@ pub fn Demand.is_broken(self, line: Line) -> Bool {
 
 // Sharers have to stand side by side.
 pub fn is_parted_from_sharer(who: Who, line: Line) -> Bool {
-  claim result == any other: Who {
-    other != who
-      and have_same_favor(line, who, other)
-      and not (has_hold_of(line, who, other) or has_hold_of(line, other, who))
+  claim result == any i, own in line.bargains {
+    any j, other in line.bargains {
+      own.who == who and other.favor == own.favor and (j < i - 1 or j > i + 1)
+    }
   }
 
   sharer = line.sharer_with(who) else return false
+  spec i = line.place_of(who) else 0
+  spec j = line.place_of(sharer) else 0
+  prove line.bargains[i].who == who
+    and line.bargains[j].who == sharer
+    and line.bargains[i].favor == line.bargains[j].favor
   Demand { who, condition: :next_to(sharer) }.is_broken(line)
 }
 

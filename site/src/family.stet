@@ -112,11 +112,57 @@ pub fn Family.lets_go(self, who: Who, line: Line) -> Bool {
     or @demands.any(demand => demand.who == who and demand.is_upsetting(line))
 }
 
+// A hug never does harm: a line that wins still wins with more of them.
+pub proof fn more_hugs_still_win(family: Family, line: Line, hugged: Line) {
+  require hugged.bargains == line.bargains and every hug in line.hugs { hugged.hugs.has(hug) }
+
+  claim if family.pull(line) == :pulled_up { family.pull(hugged) == :pulled_up }
+
+  prove every demand: Demand { demand.is_broken(hugged) == demand.is_broken(line) }
+  prove every who: Who { hugged.sharer_with(who) == line.sharer_with(who) }
+  prove every who: Who {
+    is_parted_from_sharer(who, hugged) == is_parted_from_sharer(who, line)
+  }
+}
+
+// If everyone is needed, no line wins while any of the family sits out.
+pub proof fn nobody_can_be_spared(family: Family, line: Line, who: Who) {
+  require family.needs_everyone and every bargain in line.bargains { family.offers.has(bargain) }
+  require family.helpers.has(who) and not line.has(who)
+
+  claim family.pull(line) != :pulled_up
+
+  fewer_are_weaker(line.bargains, family.winning_line.bargains, who)
+}
+
+proof fn fewer_are_weaker(few: [Bargain], all: [Bargain], absent: Who) {
+  require every i, a in few {
+    every j, b in few { i == j or a.who != b.who }
+  }
+
+  require every a in few { a.who != absent and all.any(it => it.who == a.who) }
+  require all.any(it => it.who == absent)
+
+  claim few.sum(it => Int(it.who.strength)) < all.sum(it => Int(it.who.strength))
+
+  if few.size > 0 and all.find_where(it => it.who == few[0].who) is some(at) {
+    fewer_are_weaker(few[1..], all.without(at), absent)
+    sum_without(all, at, it => Int(it.who.strength))
+  }
+}
+
 // Those who won't hold on, from the tail of the line forward.
 pub fn Family.sulkers(self, line: Line) -> List<Who> {
   claim every who: Who { result.has(who) == @lets_go(who, line) }
 
-  line.everyone().reversed().filter(who => @lets_go(who, line))
+  everyone = line.everyone()
+  prove every who: Who {
+    if @lets_go(who, line) { everyone.has(who) }
+  } by {
+    prove line.place_of(who) is not none
+  }
+
+  everyone.reversed().filter(who => @lets_go(who, line))
 }
 
 // Whether this line's shares and hugs are within the rules.

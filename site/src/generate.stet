@@ -167,8 +167,12 @@ fn rival_lines(edit rng: Rng, answer: Line, other_offers: [Bargain]) -> List<Lin
 
 // Takes the offers in any order, passing over those that are no longer free.
 fn careless_line(edit rng: Rng, offers: [Bargain]) -> Line {
+  claim result.is_ordinary()
+
   var line = Line()
   for offer in rng.sample(offers, offers.size) {
+    invariant line.is_ordinary()
+
     if not line.has(offer.who) and line.rivals_for(offer).is_empty() { line.strike(offer) }
   }
 

@@ -2,6 +2,7 @@
 // Its hugs come last.
 import ./cast { Who }
 import ./conditions { Demand }
+import ./family { more_hugs_still_win }
 import ./favors { Bargain }
 import ./names { Names }
 import ./speech { favor_name, stated }
@@ -74,18 +75,64 @@ pub fn next_hint(tale: Tale) -> Hint {
   }
 
   (given, needed) = (tale.line.hugs, tale.family.winning_line.hugs)
+  prove line == answer
+  prove not every hug in needed { given.has(hug) } by {
+    if every hug in needed { given.has(hug) } {
+      more_hugs_still_win(tale.family, tale.family.winning_line, tale.line)
+    }
+  }
+
   missing =
     needed.keys().first_where(hug => not given.has(hug)) else panic("the winning line didn't win")
   if tale.hugs_left() > 0 { return :hug(missing) }
+  proof one_is_to_spare(given, needed, missing)
   :take_back(given.keys().first_where(hug => not needed.has(hug)) else panic("the hugs ran out"))
+}
+
+// If a hug that's needed hasn't been given, and there are none left, one went to something else.
+proof fn one_is_to_spare(given: Set<Demand>, needed: Set<Demand>, missing: Demand) {
+  require given.size >= needed.size and needed.has(missing) and not given.has(missing)
+
+  claim any hug in given.keys() { not needed.has(hug) }
+
+  if every hug in given.keys() { needed.has(hug) } {
+    prove needed.keys().has(missing)
+    pigeonhole(given.keys(), hug => hug, needed.keys())
+  }
 }
 
 // Giving a treat would send away a helper who's meant to share it.
 fn hint_toward(wanted: Bargain, tale: Tale) -> Hint {
+  proved require tale.family.winning_line.bargains.has(wanted) and tale.asked.has(wanted.who)
+  proved require not tale.line.bargains.has(wanted)
+
+  spec line = tale.line.bargains
+  spec goal = tale.family.winning_line.bargains
+  claim match result {
+    :give(bargain) => bargain == wanted
+      and every other in line { other.favor != wanted.favor or not goal.has(other) }
+    :share(bargain) => bargain == wanted and tale.can_share(wanted)
+    :dismiss(who) => line.has(Bargain { who, favor: wanted.favor })
+      and not goal.has(Bargain { who, favor: wanted.favor })
+    else => false
+  }
+
   answer = tale.family.winning_line.bargains
   holders = tale.line.bargains.filter(it => it.favor == wanted.favor)
   if not holders.any(it => answer.has(it)) { return :give(wanted) }
   if holders.first_where(it => not answer.has(it)) is some(extra) { return :dismiss(extra.who) }
+  spec sharer = holders[0]
+  prove answer.has(sharer)
+    and line.has(sharer)
+    and sharer.favor == wanted.favor
+    and sharer.who != wanted.who
+  prove wanted.favor is :treat(_) and tale.family.needs_everyone
+  prove tale.line.rivals_for(wanted).has(sharer.who)
+  prove every other in line {
+    if other.favor == wanted.favor { answer.has(other) and other.who == sharer.who }
+  }
+
+  prove every other in tale.line.rivals_for(wanted) { other == sharer.who }
   :share(wanted)
 }
 

@@ -88,7 +88,7 @@ pub fn Line.sharer_with(self, who: Who) -> Who? {
   @bargains.first_where(it => it.favor == favor and it.who != who)?.who
 }
 
-pub spec fn have_same_favor(line: Line, one: Who, another: Who) -> Bool {
+spec fn have_same_favor(line: Line, one: Who, another: Who) -> Bool {
   any a in line.bargains {
     any b in line.bargains { a.who == one and b.who == another and a.favor == b.favor }
   }

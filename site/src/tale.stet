@@ -2,7 +2,7 @@
 import json { Json }
 import ./cast { Who }
 import ./conditions { Demand }
-import ./family { Family, Outcome, arrived_after }
+import ./family { Family, Outcome, arrived_after, nobody_can_be_spared }
 import ./favors { Bargain }
 import ./line { Line, after_joining, after_striking, all_but, has_kept_hugs, is_move }
 
@@ -72,6 +72,17 @@ pub fn Tale.outcome(self) -> Outcome? {
 
 pub fn Tale.is_won(self) -> Bool {
   claim result == (@attempts.last() == @line and @family.pull(@line) == :pulled_up)
+
+  // When everyone pulls, no child's favorite is left out of the win.
+  claim if result and @family.needs_everyone {
+    every who in @family.helpers { @line.has(who) }
+  }
+
+  prove every who in @family.helpers {
+    if @family.needs_everyone and not @line.has(who) { @family.pull(@line) != :pulled_up }
+  } by {
+    nobody_can_be_spared(@family, @line, who)
+  }
 
   @outcome() == :pulled_up
 }
@@ -149,7 +160,9 @@ pub fn Tale.dismiss(edit self, who: Who) {
   claim if old @is_won() { identical(self, old self) }
   claim if not old @is_won() { @line.bargains == all_but(old @line.bargains, who) }
 
-  if not @is_won() { @line.dismiss(who) }
+  if @is_won() { return }
+  prove every line in @attempts { @family.pull(line) != :pulled_up }
+  @line.dismiss(who)
 }
 
 pub fn Tale.move(edit self, who: Who, to: Int) {
