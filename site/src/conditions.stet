@@ -62,11 +62,6 @@ pub fn is_parted_from_sharer(who: Who, line: Line) -> Bool {
   }
 
   sharer = line.sharer_with(who) else return false
-  spec i = line.place_of(who) else 0
-  spec j = line.place_of(sharer) else 0
-  prove line.bargains[i].who == who
-    and line.bargains[j].who == sharer
-    and line.bargains[i].favor == line.bargains[j].favor
   Demand { who, condition: :next_to(sharer) }.is_broken(line)
 }
 

@@ -147,7 +147,6 @@ proof fn fewer_are_weaker(few: [Bargain], all: [Bargain], absent: Who) {
 
   if few.size > 0 and all.find_where(it => it.who == few[0].who) is some(at) {
     fewer_are_weaker(few[1..], all.without(at), absent)
-    sum_without(all, at, it => Int(it.who.strength))
   }
 }
 

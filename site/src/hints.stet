@@ -96,7 +96,6 @@ proof fn one_is_to_spare(given: Set<Demand>, needed: Set<Demand>, missing: Deman
   claim any hug in given.keys() { not needed.has(hug) }
 
   if every hug in given.keys() { needed.has(hug) } {
-    prove needed.keys().has(missing)
     pigeonhole(given.keys(), hug => hug, needed.keys())
   }
 }
