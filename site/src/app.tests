@@ -1,5 +1,7 @@
 import test_tabs { css, open_tab, wait }
-import ./play { open_small_tale, pull, recruit, rename, teller, win }
+import ./play {
+  begin_with_everyone, open_all_ready_to_win, open_small_tale, pull, recruit, rename, teller, win,
+}
 
 with test_tabs
 
@@ -101,4 +103,23 @@ test "a toddler can't break it" {
   }
 
   tab.run_random_steps(60)
+}
+
+test "a toddler can't break a tale with shares and hugs either" {
+  set_time_limit(3m)
+  open_all_ready_to_win().run_random_steps(60)
+}
+
+test "on a phone, four hugs and the cards' extra buttons fit, beside the widest names" {
+  set_time_limit(2m)
+  tab = begin_with_everyone(2144, "Gigantic")
+  rename(tab, "🐻".repeat(20), "W".repeat(20))
+  for _ in 0..2 { pull(tab) }
+  recruit(tab, "the goose", "the seashell")
+  tab.click("Ask Cousin Fig")
+  tab.click("Let Cousin Fig share the seashell")
+  tab.resize(360, 740)
+  wait(1s)
+  expect tab.count(css(".hugs-left svg.prop-icon")) == 4
+  expect not tab.overflows_horizontally(css("html, .hugs-left, .helper, .demands li, .offer"))
 }

@@ -2,7 +2,7 @@ import json
 import random { Rng }
 import test_tabs { BrowserTab, css, open_tab, wait }
 import ./line { Line }
-import ./play { Listener, open_small_tale, pull, recruit, teller, win }
+import ./play { Listener, open_all_ready_to_win, open_small_tale, pull, recruit, teller, win }
 import ./samples { deal, line_of, small_family, sorry }
 import ./voice { Voice }
 
@@ -279,6 +279,8 @@ test "a tale that was saved before there were shares opens as it was, and wins" 
   tab = open_old_save()
   expect saved_tale(tab).family == make_family(529, :enormous)
   expect tab.texts(css(".gauge")) == ["Strength 21 of 21"]
+  tab.click("Ask the goose")
+  expect tab.count(css(".tile, .hugs-left")) == 0
   pull(tab)
   expect teller(tab) == "All 8 of them pulled together, and up came the turnip!"
 }
@@ -288,4 +290,11 @@ test "an ordinary tale that's saved with a share is damaged" {
   tilly = `{"who":"tilly","favor":{"apology":"granny"}}]},"attempts"`
   reload_edited(tab, tilly, tilly.replace(`"apology":"granny"`, `"treat":"bun"`))
   expect tab.is_visible(apology)
+}
+
+test "a save with a hug too many is owned up to, and gives way to an ordinary tale" {
+  tab = open_all_ready_to_win()
+  hug = `{"who":"fig","condition":{"next_to":"granny"}}]},"attempts"`
+  reload_edited(tab, hug, `{"who":"mouse","condition":{"next_to":"uncle"}},` + hug)
+  expect tab.is_visible(apology) and tab.texts(css(".gauge, .hugs-left")) == ["Strength 4 of 21"]
 }
