@@ -9,6 +9,8 @@ A picture-book puzzle to play with a child. Talk a quarrelsome family into one t
 
 **Voice** reads aloud, if the browser has a voice. **New tale** takes your own names, of up to 20 characters, a size of turnip and a family's number. The browser saves one tale, so it asks before another replaces one that has had a pull.
 
+Tick **Everyone pulls** there for a turnip that takes the whole family. Helpers can then **share** a treat, and a **hug** sets a grudge aside.
+
     stet run --watch    # serves it on port 8080
     stet test           # runs the tests, some of them in Chromium
     stet test --scripts # also runs test/, which measures the built site in Chromium
@@ -18,12 +20,12 @@ It's written in Stet, whose pages are experimental. It has only been tried in Ch
 
 ## The rules
 
-- A helper joins for one of the favors that they ask for, and leaves if it goes to someone else.
+- A helper joins for one of the favors that they ask for, and leaves if it's given to someone else.
 - A helper lets go if any of their conditions isn't met. An apology only counts if whoever made it is in the line.
 - If anyone lets go, the whole line tumbles. Otherwise the turnip comes up if their strength adds up to its weight.
 - Until then any bargain can be changed, and there's no limit on pulls, so nobody can lose.
 - The refrain runs from the tail to the turnip. It tells a grudge by what it's about ("a jammy coat"), so that nobody is named twice. Two grudges about the same treat are told as one.
-- After a pull, the picture shows the line heaving until the closing couplet, and then the result. Only the picture waits. Skip, a reload, a change of names or "Recite it" ends that refrain, and shows the result at once, as another tab does.
+- After a pull, the picture shows the line heaving until the closing couplet, and then the result. Only the picture waits, since the grown-up reads ahead. Skip, a reload, a change of names or "Recite it" ends that refrain, and shows the result at once, as another tab does.
 - The book leaves out a pull that only repeats the one before. Supper includes those who didn't pull. Printing stops the reading.
 - At supper, the first guest who had a sorry passes the butter, and the first who sat out "missed the last pull". The others have lines of their own. The closing couplet takes four lines on a phone, and two where there's room.
 - If the tale has had a pull, in any tab, Begin asks before it replaces it. "Keep this tale" or Escape goes back to the form. A pull counts from when it's saved, which is as its refrain starts.
@@ -42,24 +44,27 @@ It's written in Stet, whose pages are experimental. It has only been tried in Ch
 - A hug can be taken back, and returns if its helper leaves. It stays through moves and changes of favor.
 - Giving or taking back a hug is a change to the line, but the order in which hugs were given makes no difference.
 - A sharer "went halves" in the refrain, and a hugged grudge lasts "until a hug". Two grudges that are told as one only get that if both are hugged. Supper tells of shares and hugs too.
-- Hints put the line in order first, and then see to the hugs. They only take one back when there's none left to give.
+- In the pictures, each sharer flies half of the treat on a string, and the halves meet when they stand side by side. Whoever is hugged wears a heart in the child's yellow sleeves. The cards have the same signs.
+- The second half of a double click on Share or Hug is ignored.
+- Hints put the line in order first, and then see to the hugs. They only take one back when there's none left to give, and they may spend the one hug where another line would need none.
 
 ## What's proved, and what's only tested
 
 | Proved | Where the proof stops, and tests take over |
 |-|-|
-| The refrain's text has one verse for each member of the line, from the tail, and then the closing couplet. A verse has that member's name, each of their own grudges once, the rhyme for their own favor, and nothing else. | The wording of each grudge, apology and couplet and of the readers' two rhymes, the adding of a verse's last comma, and that none of the phrases has one of the cast's names in it. |
-| A treat's name, its rhyme and its line for supper each mention that treat and no other. | That the treats' verses rhyme, and that a guest gets the line for their own treat. The rest of those words are mostly unchecked. |
+| The refrain's text has one verse for each member of the line, from the tail, and then the closing couplet. A verse has that member's name, each of their own grudges once, with "until a hug" just when all that it stands for is hugged, the rhyme for their own favor, shared or whole, and nothing else. | The wording of each grudge, apology and couplet and of the readers' two rhymes, the adding of a verse's last comma, and that none of the phrases has one of the cast's names in it. |
+| A treat's name, its two rhymes and its line for supper each mention that treat and no other. | That the treats' verses rhyme, that a guest gets the line for their own treat, share or hug, and that no two guests get the same one. The rest of those words are mostly unchecked. |
 | The book has a cover, each pull that isn't a repeat, in order, and supper. What's read for a pull is the refrain of the line as it stood then, and its caption. Every recital is of a whole refrain or a whole page, given Stet's experimental model of pages. | That it's the current line or the open page that's recited, that the voice says each passage in turn, that the page prints the same words, and the captions' wording. |
 | Nobody shares a name, and neither reader's is blank, whether it was typed or loaded. A typed name of over 20 characters is refused too. Any other is taken whole, but for the spaces at its ends. | Which spellings count as the same name, or as blank, how characters are counted, and that the form passes on all that was typed. |
-| Nobody stands in two places, no favor is promised twice, and a family lists each helper and each of their terms once. Every helper in the line, or in one of the book's pulls, had come out, has been asked, and has a favor that they asked for. | That the cards show this, and put each condition in the right words. |
-| Until the tale is won, anyone who has come out can be asked, and a bargain, a move and sitting out each take effect: a newcomer joins at the tail, whoever loses a favor leaves, and the rest keep their favors and their order. After that, the line and the book can't change. | That each button and drag makes the right move. |
-| A helper lets go exactly when one of their own conditions is broken, judged by who holds whom and who has what. The turnip comes up exactly when nobody lets go and the strengths of those in the line add up to at least its weight. | That each apology comes with the condition that its giver is in the line, which is tested for all 29,997 families. |
-| Making a family never panics, and every family has a line of its own helpers, on their own terms, that pulls up the turnip. Everyone comes out after enough pulls, and following the hints wins from any tale at all. | That families are the size that was asked for, that it takes no more than 28 hints, the hints' wording, and that the page has a button for each. |
+| Nobody stands in two places, no treat goes to more than two, no sorry goes to more than one, and a family lists each helper and each of their terms once. Every helper in the line, or in one of the book's pulls, had come out, has been asked, and has a favor that they asked for. | That the cards show this, and put each condition in the right words. |
+| In the line and in each of the book's pulls, no more hugs are in use than the child has. Each is for a stated condition of someone in that line, and never for a sorry. An ordinary tale has no shares or hugs. | That the child has the fewest hugs that can win. That's compared with a plain search of every line for some 300 families, and with known answers for two gigantic ones. |
+| Until the tale is won, anyone who has come out can be asked, and a bargain, an allowed share or hug, taking a hug back, a move and sitting out each take effect: a newcomer joins at the tail, whoever loses a favor leaves, and the rest keep their favors and their order. A hug stays until it's taken back or its helper leaves. After the win, the line and the book can't change. | That each button and drag makes the right move. |
+| A helper lets go exactly when they stand apart from their sharer, or one of their own conditions is broken and not hugged, judged by who holds whom and who has what. A line that wins still wins with more hugs. The turnip comes up exactly when nobody lets go and the strengths of those in the line add up to at least its weight. | That each apology comes with the condition that its giver is in the line, which is tested for all 29,997 families. |
+| Making an ordinary family never panics. Every family has a line of its own helpers, on their own terms, that pulls up the turnip with the hugs that the child has. When everyone pulls, the helpers, favors and conditions are the ordinary family's, and no line wins while anyone sits out. Everyone comes out after enough pulls, and following the hints wins from any tale at all. | The line for everyone is searched for, and checked on every call. That the search finds one is tested for all 29,997 families, and the slowest are timed. Also only tested are that families are the size that was asked for, that it takes no more than 28 hints in an ordinary tale, the hints' wording, and that the page has a button for each. |
 | A new tale is only begun after the page has found no pull in the old one, or the player has said yes to a question, given the same model. | Finding the pull, the question's words and buttons, and that nothing else that's pressed loses a pull. |
-| Supper has exactly one seat for everyone in the family, with the favor that they had in the line. | Everything that's drawn, and when, and the saving, paging and printing. |
+| Supper has exactly one seat for everyone in the family, with the favor and the sharer that they had in the line, and whether they were hugged. | Everything that's drawn, and when, and the saving, paging and printing. |
 
-**A saved tale is checked as it's loaded,** against the proved rules above about families, lines and pulls. If it breaks one or can't be read at all, it's set aside for a fresh tale, and the page says so until the next pull or new tale. If only its names clash, they go back to Mama and Pip, with no message, and the tale is kept. Nothing checks that a saved family is the one that its number gives, so one that's edited by hand can have an apology that counts while its giver sits out.
+**A saved tale is checked as it's loaded,** against the proved rules above about families, lines, shares, hugs and pulls. If it breaks one or can't be read at all, it's set aside for a fresh tale, and the page says so until the next pull or new tale. If only its names clash, they go back to Mama and Pip, with no message, and the tale is kept. Nothing checks that a saved family is the one that its number gives, so one that's edited by hand can have an apology that counts while its giver sits out, or more hugs than the fewest.
 
 Only whole names are compared. So a reader may be called Pop, Tilly or "the turnip", and those words may then be heard elsewhere in the refrain too. A name that borrows a look-alike letter from another alphabet counts as a different name.
 
@@ -67,11 +72,11 @@ The tests listen to a fake voice, and nobody has yet heard the real one. A print
 
 ## The code
 
-It's in site/src, and its styles are in site/styles. The scripts in test/ check what a page test can't see: sizes of type, movement and sheets of paper.
+It's in site/src, and its styles are in site/styles. The scripts in test/ check what a page test can't see: sizes of type, movement, sheets of paper and the time to begin.
 
 | Part | Files |
 |-|-|
-| Rules | cast, favors, line, conditions, family, generate, tale, hints, supper, repeats |
+| Rules | cast, favors, line, conditions, family, generate, everyone, tale, hints, supper, repeats |
 | The proof that the hints win | winnable |
 | Words | names, words, speech, refrain, narration, story |
 | State | game, recital, voice |
