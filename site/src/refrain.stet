@@ -80,7 +80,20 @@ pub fn recitation(family: Family, line: Line, names: Names, outcome: Outcome?) -
   claim recites(result, family, line, names, outcome)
 
   (heave, last) = ending(outcome)
-  refrain(family, line, names).map(verse => verse.text()) + ["{heave} {last}"]
+  verses = refrain(family, line, names)
+  prove every i, verse in verses {
+    spec place = verses.size - 1 - i
+    verse.who == line.everyone()[place]
+      and verse.lead == (if i == 0 { "There was" } else { "holding on to" })
+      and verse.bargain
+        == (if place < 2 {
+          gardener_rhyme(verse.who)
+        } else {
+          rhyme_for(line.bargains[place - 2], line)
+        })
+  }
+
+  verses.map(verse => verse.text()) + ["{heave} {last}"]
 }
 
 // There's a passage for each place in the line, from the tail, and then only the closing couplet.
