@@ -9,7 +9,7 @@ A picture-book puzzle to play with a child. Talk a quarrelsome family into one t
 
 **Voice** reads aloud, if the browser has a voice. **New tale** takes your own names, of up to 20 characters, a size of turnip and a family's number. The browser saves one tale, so it asks before another replaces one that has had a pull.
 
-Tick **Everyone pulls** there for a turnip that takes the whole family. Helpers can then **share** a treat, and a **hug** sets a grudge aside.
+Tick **Everyone pulls** there for a turnip that takes the whole family. Helpers can then **share** a treat, and a **hug** sets a grudge aside. Choose someone under **Stays at home** to keep them out of the story.
 
     stet run --watch    # serves it on port 8080
     stet test           # runs the tests, some of them in Chromium
@@ -46,7 +46,17 @@ It's written in Stet, whose pages are experimental. It has only been tried in Ch
 - A sharer "went halves" in the refrain, and a hugged grudge lasts "until a hug". Two grudges that are told as one only get that if both are hugged. Supper tells of shares and hugs too.
 - In the pictures, each sharer flies half of the treat on a string, and the halves meet when they stand side by side. Whoever is hugged wears a heart in the child's yellow sleeves. The cards have the same signs.
 - The second half of a double click on Share or Hug is ignored.
-- Hints put the line in order first, and then see to the hugs. They only take one back when there's none left to give, and they may spend the one hug where another line would need none.
+- If everyone is in the line, and the hugs that are left would win it as it stands, the hints give those hugs. Otherwise they put the line in order first, and then see to the hugs. They only take one back when there's none left to give, and they may spend the one hug where another line would need none.
+
+### When someone stays at home
+
+- The list starts as it is in the current tale, and only Begin acts on it. A first visit, a save from before this choice and the tale that replaces a damaged save have nobody at home.
+- Whoever stays at home is in no word or picture of the tale, its hints or its book. Only the form names them. Where the how-to-play has their picture, it shows someone else.
+- A number and size bring the same family, less that helper. If they weren't in it, the puzzle is unchanged.
+- The others come out in the same order, three and then two at a time. So one of them may now speak of someone who only comes out at the next pull.
+- They keep their favors and conditions, except those that mention the one at home, such as a sorry from them.
+- The turnip is lighter by the strength of the one at home, even if the winning line had no need of them. **If no line of the others could pull that much, it weighs what their strongest line can pull,** since every family must be able to win. That can happen when the one at home kept two quarrelers apart, or owed someone a sorry.
+- When everyone pulls, that's everyone who came, and the weight and the hugs follow the usual rules for them.
 
 ## What's proved, and what's only tested
 
