@@ -1,3 +1,6 @@
+import crc
+import json
+
 // Tries every line that begins with this one, without looking at the family's own answer.
 fn winning_lines(family: Family, start: Line) -> List<Line> {
   var found: List<Line> = if family.pull(start) == :pulled_up { [start] } else { [] }
@@ -55,4 +58,28 @@ test "in every family there is, an apology never counts while whoever made it si
       expect culprit != offer.who and family.helpers.has(culprit)
     }
   }
+}
+
+// The sums were taken before anyone could stay at home.
+test "every number and size brings the family and the weight that it always has" {
+  set_time_limit(5m)
+  (size, expected) = each(
+    (TurnipSize.big, 492065134),
+    (TurnipSize.enormous, 3050560493),
+    (TurnipSize.gigantic, 789711308),
+  )
+  var sum: u32 = 0
+  for number in 1..=last_family_number {
+    family = make_family(number, size)
+    for part in [
+      json.encode(family.helpers),
+      json.encode(family.offers),
+      json.encode(family.demands),
+      "{family.weight}",
+    ] {
+      sum = crc.crc32(sum, part)
+    }
+  }
+
+  expect sum == expected
 }
