@@ -1,7 +1,7 @@
 // Hints lead to the family's own winning line, a step at a time, working back from the turnip.
-// Its hugs come last.
+// Its hugs come last. But a line that only lacks some of the hugs that are left is given those.
 import ./cast { Who }
-import ./conditions { Demand }
+import ./conditions { Demand, is_parted_from_sharer }
 import ./family { more_hugs_still_win }
 import ./favors { Bargain }
 import ./names { Names }
@@ -24,12 +24,15 @@ pub fn next_hint(tale: Tale) -> Hint {
   claim (result == :pull) == (tale.family.pull(tale.line) == :pulled_up)
   claim (result == :make_noise) == (result != :pull and tale.present() != tale.family.helpers)
 
-  // Any other hint is about the first place that isn't as it is in the winning line.
+  // Any other hint is a hug for the player's own line, or else is about the first place that isn't
+  // as it is in the winning line.
   spec line = tale.line.bargains
   spec answer = tale.family.winning_line.bargains
   spec settled = settled_places(line, answer)
   claim match result {
     :pull | :make_noise => true
+    _ if would_hugs_win(tale) =>
+      result is :hug(demand) and tale.can_hug(demand) and demand.is_upsetting(tale.line)
     :ask(who) => settled < answer.size and who == answer[settled].who and not tale.asked.has(who)
     :give(bargain) => answer.get(settled) == bargain
       and tale.asked.has(bargain.who)
@@ -62,6 +65,7 @@ pub fn next_hint(tale: Tale) -> Hint {
 
   if tale.family.pull(tale.line) == :pulled_up { return :pull }
   if tale.present() != tale.family.helpers { return :make_noise }
+  if would_hugs_win(tale) { return :hug(upsets(tale)[0]) }
   for place, wanted in tale.family.winning_line.bargains {
     invariant place <= settled
 
@@ -87,6 +91,20 @@ pub fn next_hint(tale: Tale) -> Hint {
   if tale.hugs_left() > 0 { return :hug(missing) }
   proof one_is_to_spare(given, needed, missing)
   :take_back(given.keys().first_where(hug => not needed.has(hug)) else panic("the hugs ran out"))
+}
+
+// Whether the line would win as it stands, with no more hugs than are left. Where there are hugs, a
+// line is only strong enough if everyone is in it.
+pub fn would_hugs_win(tale: Tale) -> Bool {
+  tale.line.strength() >= tale.family.weight
+    and not tale.line.bargains.any(it => is_parted_from_sharer(it.who, tale.line))
+    and upsets(tale).size <= tale.hugs_left()
+    and upsets(tale).all(it => it.condition.yields_to_a_hug())
+}
+
+// The conditions that make someone let go.
+pub fn upsets(tale: Tale) -> List<Demand> {
+  tale.family.demands.filter(it => it.is_upsetting(tale.line))
 }
 
 // If a hug that's needed hasn't been given, and there are none left, one went to something else.

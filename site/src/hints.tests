@@ -1,7 +1,9 @@
 import random
 import test_tabs { BrowserTab, css, open_tab }
 import ./generate { FamilyNumber, TurnipSize, make_family }
-import ./play { begin_with_everyone, open_small_tale, pull, recruit, teller }
+import ./play {
+  begin_with_everyone, fig_and_wish, open_small_tale, open_without_the_goose, pull, recruit, teller,
+}
 import ./refrain { recitation }
 import ./samples { deal, fiddle, gathering, small_family }
 import ./winnable { follow_hint }
@@ -50,6 +52,62 @@ test "hints win from the start, and after every hug was spent on conditions that
 
   for _ in 0..most_hints { follow_hint(edit tale) }
   expect tale.is_won()
+}
+
+test "a line of the child's own that one hug would win gets that hug, and then a pull"
+    with test_tabs {
+  tab = open_without_the_goose()
+  tab.click("Ask the goose")
+  tab.click("Let the goose share the sticky bun")
+  for _ in 0..4 { tab.click("Move the goose forward") }
+  tab.click("Hint")
+  expect teller(tab) == "A little bird whispers, “Hug {fig_and_wish}”"
+  tab.click("Hug {fig_and_wish}")
+  tab.click("Hint")
+  expect teller(tab) == "A little bird whispers, “This line will do it. Pull!”"
+}
+
+test "hints keep a line of everyone just when the hugs that are left would win it" {
+  (number, size) = each(
+    (529, TurnipSize.enormous),
+    (60, TurnipSize.enormous),
+    (11, TurnipSize.big),
+    (2144, TurnipSize.gigantic),
+  )
+  var start = gathering(number, size), rng = random.new(number), kept = 0, rearranged = 0
+  for bargain in copy start.family.winning_line.bargains {
+    if start.can_share(bargain) { start.share(bargain) } else { start.strike(bargain) }
+  }
+
+  for _ in 0..400 {
+    var tale = copy start
+    for _ in 0..2 {
+      tale.move(
+        tale.family.helpers[rng.below(tale.family.helpers.size)],
+        rng.below(tale.family.helpers.size),
+      )
+    }
+
+    if rng.below(3) == 0 {
+      tale.hug(copy tale.family.demands[rng.below(tale.family.demands.size)])
+    }
+
+    if tale.line.bargains == start.line.bargains { continue }
+
+    // A player would hug whoever grumbles, until the hugs ran out.
+    var hugged = copy tale
+    for demand in tale.family.demands.filter(it => it.is_broken(tale.line)) { hugged.hug(demand) }
+    if hugged.family.pull(hugged.line) == :pulled_up {
+      for _ in 0..=(tale.hugs_left() - hugged.hugs_left()) { follow_hint(edit tale) }
+      expect tale.is_won() and tale.line == hugged.line
+      kept += 1
+    } else {
+      expect next_hint(tale) is :move(_, _)
+      rearranged += 1
+    }
+  }
+
+  expect kept > 0 and rearranged > 0
 }
 
 test "a hint says what to share, and which condition a hug is for" {
