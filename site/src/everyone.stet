@@ -9,6 +9,7 @@ pub fn with_everyone(family: Family) -> Family {
   claim result.helpers == family.helpers
     and result.offers == family.offers
     and result.demands == family.demands
+    and result.at_home == family.at_home
 
   var line = line_for_fewest_hugs(family) else panic("there aren't enough favors, even shared")
   for demand in family.demands {
@@ -59,7 +60,7 @@ fn every_deal(family: Family) -> List<Line> {
 
 // Tries each order of the helpers from this place back, until these hugs are enough for the demands
 // that are still open. If they never are, the line is left as it was.
-fn arrange(edit line: Line, place: Int, open: [Demand], hugs: Int) -> Bool {
+pub fn arrange(edit line: Line, place: Int, open: [Demand], hugs: Int) -> Bool {
   if hugs < 0 { return false }
   if place == line.bargains.size { return open.count(it => it.is_broken(line)) <= hugs }
 

@@ -1,4 +1,6 @@
+import ./cast { Helper }
 import ./generate { TurnipSize, last_family_number, make_family }
+import ./home { leaving_at_home }
 
 test "the turnip weighs what they can all pull, and the child has the fewest hugs that will do" {
   (number, size, weight, hugs) = each(
@@ -46,5 +48,17 @@ test "a plain search of every line agrees on the number of hugs" {
   for number in List.filled_by(last, i => i + 1) + [60] {
     family = with_everyone(make_family(number, size))
     expect fewest_hugs(family, Line()).map(hugs => max(hugs, 1)) == family.hugs()
+  }
+}
+
+test "a plain search agrees on the number of hugs when someone stays at home" {
+  set_time_limit(2m)
+  (size, first, last) = each((TurnipSize.big, 1, 300), (TurnipSize.enormous, 60, 61))
+  for number in first..=last {
+    whole = make_family(number, size)
+    for absent in whole.helpers.filter_map(who => Helper.of(who)) {
+      family = with_everyone(leaving_at_home(whole, absent))
+      expect fewest_hugs(family, Line()).map(hugs => max(hugs, 1)) == family.hugs()
+    }
   }
 }

@@ -1,6 +1,6 @@
 // A family is one puzzle: who there is to ask, what they want, and how heavy the turnip is.
 import json { Json }
-import ./cast { Who }
+import ./cast { Helper, Who }
 import ./conditions { Demand, is_parted_from_sharer }
 import ./favors { Bargain }
 import ./line { Line }
@@ -15,6 +15,7 @@ pub type Family {
   pub readonly weight: Int,
   pub readonly winning_line: Line,
   pub readonly needs_everyone: Bool = false,  // Only such a family has shares and hugs.
+  pub readonly at_home: Helper? = none,       // They may never have been in this family.
 }
   // Every family can win: there's a line that its helpers would agree to, and that does the job.
   // allow(slow-guard): a family is no larger than the cast.
@@ -38,6 +39,13 @@ pub type Family {
   claim every who in @helpers { who.is_helper() }
   // allow(slow-guard): a family is no larger than the cast.
   claim @offers.all(it => @helpers.has(it.who)) and @demands.all(it => @helpers.has(it.who))
+  // Whoever stays at home never comes out, and is in nobody's terms.
+  // allow(slow-guard): a family is no larger than the cast.
+  claim if @at_home is some(absent) {
+    not @helpers.has(absent)
+      and @offers.all(it => it.favor != :apology(absent))
+      and @demands.all(it => it.condition.subject() != absent)
+  }
 
 pub Family is Json
 
@@ -72,6 +80,7 @@ pub fn Family.needing_everyone(self, line: Line) -> Family? {
       and family.helpers == @helpers
       and family.offers == @offers
       and family.demands == @demands
+      and family.at_home == @at_home
   }
 
   is_answer = @helpers.all(who => line.has(who))
@@ -80,6 +89,28 @@ pub fn Family.needing_everyone(self, line: Line) -> Family? {
     and outcome(@demands, line.strength(), line) == :pulled_up
   if not is_answer { return none }
   Family { ..self, weight: line.strength(), winning_line: line, needs_everyone: true }
+}
+
+// The same family less one helper, and any terms that mention them. Its turnip takes no helpers at
+// all, until `weighing` gives it another.
+pub fn Family.without(self, absent: Helper) -> Family {
+  Family {
+    helpers: @helpers.filter(who => who != absent),
+    offers: @offers.filter(it => it.who != absent and it.favor != :apology(absent)),
+    demands: @demands.filter(it => it.who != absent and it.condition.subject() != absent),
+    weight: Line().strength(),
+    winning_line: Line(),
+    at_home: absent,
+  }
+}
+
+// The same family with an ordinary turnip of this weight, or none if this line doesn't pull it up.
+pub fn Family.weighing(self, weight: Int, line: Line) -> Family? {
+  is_answer = line.is_ordinary()
+    and line.bargains.all(it => @offers.has(it))
+    and outcome(@demands, weight, line) == :pulled_up
+  if not is_answer { return none }
+  Family { ..self, weight, winning_line: line, needs_everyone: false }
 }
 
 // How many hugs the child has to give.

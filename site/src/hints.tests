@@ -1,6 +1,8 @@
 import random
 import test_tabs { BrowserTab, css, open_tab }
+import ./cast { Helper }
 import ./generate { FamilyNumber, TurnipSize, make_family }
+import ./home { leaving_at_home }
 import ./play {
   begin_with_everyone, fig_and_wish, open_small_tale, open_without_the_goose, pull, recruit, teller,
 }
@@ -11,9 +13,11 @@ import ./winnable { follow_hint }
 test "hints win with any family, from any muddle" (
   number: FamilyNumber,
   size: TurnipSize,
+  absent: Helper?,
   seed: u32,
 ) {
-  family = make_family(number, size)
+  whole = make_family(number, size)
+  family = if absent is some(who) { leaving_at_home(whole, who) } else { whole }
   var tale = Tale(family), rng = random.new(seed)
   for _ in 0..rng.below(6) { tale.pull() }
   for offer in rng.sample(family.offers, rng.below(20)) {
