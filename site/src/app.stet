@@ -25,7 +25,7 @@ claim before recital.begin(texts) {
 claim never uses Voice.say except [recital.begin, recital.toggle_voice]
 
 // A tale that has had a pull is only replaced once the player has agreed to that.
-claim before game.begin(_, _, _, _) {
+claim before game.begin(_, _, _, _, _) {
   game.has_had_a_pull returned false or dialog.confirm returned true
 }
 

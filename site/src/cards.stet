@@ -37,18 +37,18 @@ view HowToPlay() {
       "The noise brings out the family. Ask each of them what it would take."
     </li>
     <li>
-      <Portrait who={:pig} mood={:glad}/>
+      <Portrait who={pictured(:pig, :goat)} mood={:glad}/>
       <b>"Strike bargains"</b>
       "Everyone joins for a favor, but there’s only one of each to give."
     </li>
     <li>
-      <Portrait who={:granny} mood={:cross}/>
+      <Portrait who={pictured(:granny, :uncle)} mood={:cross}/>
       <b>"Mind the grudges"</b>
       "Drag them about until they’ll all hold on. If one lets go, down you go!"
     </li>
     if game.tale.family.needs_everyone {
       <li>
-        <Portrait who={:mouse} mood={:glad}/>
+        <Portrait who={pictured(:mouse, :cat)} mood={:glad}/>
         <b>"Everyone pulls"</b>
         "This turnip takes the whole family, so nobody can sit out."
       </li>
@@ -64,6 +64,10 @@ view HowToPlay() {
       </li>
     }
   </ol>
+}
+
+fn pictured(usual: Who, understudy: Who) -> Who {
+  if game.tale.family.at_home == usual { understudy } else { usual }
 }
 
 view Card(who: Who) {

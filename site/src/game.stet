@@ -1,12 +1,13 @@
 // The tale that's being told, which is saved in the browser, and the moves that change it.
 import json { Json }
 import storage
-import ./cast { Who }
+import ./cast { Helper, Who }
 import ./conditions { Demand }
 import ./everyone { with_everyone }
 import ./favors { Bargain }
 import ./generate { FamilyNumber, TurnipSize, make_family }
 import ./hints { next_hint }
+import ./home { leaving_at_home }
 import ./names { Names }
 import ./narration
 import ./recital
@@ -55,16 +56,18 @@ pub live was_tale_lost =
 pub live telling = @remark else narration.tell(@tale, @names, @size)
 
 fn stand_in() -> Saved {
-  Saved { ..fresh(first_family, :enormous, false, Names()), is_stand_in: true }
+  Saved { ..fresh(first_family, :enormous, false, none, Names()), is_stand_in: true }
 }
 
 fn fresh(
   family_number: FamilyNumber,
   turnip: TurnipSize,
   needs_everyone: Bool,
+  at_home: Helper?,
   called: Names,
 ) -> Saved {
-  family = make_family(family_number, turnip)
+  whole = make_family(family_number, turnip)
+  family = if at_home is some(absent) { leaving_at_home(whole, absent) } else { whole }
   Saved {
     number: family_number,
     size: turnip,
@@ -79,9 +82,15 @@ pub fn has_had_a_pull() -> Bool {
   not @tale.attempts.is_empty()
 }
 
-pub fn begin(family_number: FamilyNumber, turnip: TurnipSize, needs_everyone: Bool, called: Names) {
+pub fn begin(
+  family_number: FamilyNumber,
+  turnip: TurnipSize,
+  needs_everyone: Bool,
+  at_home: Helper?,
+  called: Names,
+) {
   interrupt()
-  @store.set(fresh(family_number, turnip, needs_everyone, called))
+  @store.set(fresh(family_number, turnip, needs_everyone, at_home, called))
 }
 
 pub fn rename(called: Names) {

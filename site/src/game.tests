@@ -298,3 +298,56 @@ test "a save with a hug too many is owned up to, and gives way to an ordinary ta
   reload_edited(tab, hug, `{"who":"mouse","condition":{"next_to":"uncle"}},` + hug)
   expect tab.is_visible(apology) and tab.texts(css(".gauge, .hugs-left")) == ["Strength 4 of 21"]
 }
+
+// The page wrote this before anyone could stay at home. It has a share and a hug.
+const save_from_before_staying_home = [
+  `{"number":1,"size":"big","names":{"parent":"Papa","child":"Ada"},`,
+  `"tale":{"family":{"helpers":["donkey","granny","goat","grandpa","mouse"],"offers":[`,
+  `{"who":"granny","favor":{"treat":"comb"}},{"who":"donkey","favor":{"apology":"granny"}},`,
+  `{"who":"grandpa","favor":{"treat":"apple"}},{"who":"mouse","favor":{"treat":"cheese"}},`,
+  `{"who":"donkey","favor":{"treat":"comb"}},{"who":"granny","favor":{"treat":"apple"}},`,
+  `{"who":"goat","favor":{"treat":"comb"}},{"who":"goat","favor":{"treat":"apple"}},`,
+  `{"who":"grandpa","favor":{"treat":"comb"}}],"demands":[`,
+  `{"who":"donkey","condition":{"sorry_must_help":"granny"}},`,
+  `{"who":"donkey","condition":{"jealous_of":["goat","apple"]}},`,
+  `{"who":"granny","condition":{"next_to":"donkey"}},`,
+  `{"who":"goat","condition":{"wont_hold":"donkey"}},`,
+  `{"who":"grandpa","condition":{"jealous_of":["goat","comb"]}},`,
+  `{"who":"mouse","condition":{"next_to":"grandpa"}}],"weight":19,"winning_line":{"bargains":[`,
+  `{"who":"donkey","favor":{"apology":"granny"}},{"who":"granny","favor":{"treat":"comb"}},`,
+  `{"who":"goat","favor":{"treat":"comb"}},{"who":"grandpa","favor":{"treat":"apple"}},`,
+  `{"who":"mouse","favor":{"treat":"cheese"}}],"hugs":[`,
+  `{"who":"grandpa","condition":{"jealous_of":["goat","comb"]}}]},"needs_everyone":true},`,
+  `"asked":["donkey","granny","goat","grandpa","mouse"],"line":{"bargains":[`,
+  `{"who":"donkey","favor":{"apology":"granny"}},{"who":"granny","favor":{"treat":"comb"}},`,
+  `{"who":"goat","favor":{"treat":"comb"}},{"who":"grandpa","favor":{"treat":"apple"}},`,
+  `{"who":"mouse","favor":{"treat":"cheese"}}],"hugs":[`,
+  `{"who":"grandpa","condition":{"jealous_of":["goat","comb"]}}]},"attempts":[{"bargains":[],`,
+  `"hugs":[]},{"bargains":[],"hugs":[]}]},"is_stand_in":false}`,
+].join("")
+
+test "a tale that was saved before anyone could stay at home opens as it was, with Nobody" {
+  (saved, gauge) = each(
+    (save_from_before_staying_home, "Strength 19 of 19"),
+    (save_from_before_shares, "Strength 21 of 21"),
+  )
+  tab = open_tab("/")
+  tab.store(:local, "turnip", saved)
+  tab.reload()
+  expect tab.texts(css(".gauge")) == [gauge] and not tab.is_visible(apology)
+  pull(tab)
+  expect tab.is_visible("To supper!")
+  tab.click("New tale")
+  expect tab.value("Stays at home") == ""
+}
+
+test "a save that mentions whoever is at home is damaged" {
+  (list, extra) = each(
+    (`"helpers":[`, `"donkey",`),
+    (`"offers":[`, `{"who":"goose","favor":{"apology":"donkey"}},`),
+    (`"demands":[`, `{"who":"goose","condition":{"apart_from":"donkey"}},`),
+  )
+  tab = play.begin_without("The donkey")
+  reload_edited(tab, list, list + extra)
+  expect tab.is_visible(apology)
+}

@@ -1,7 +1,9 @@
+import test_tabs { BrowserTab, css, open_tab }
 import ./cast { Who }
 import ./everyone { with_everyone }
 import ./generate { FamilyNumber, TurnipSize, last_family_number, make_family }
 import ./names { Names }
+import ./play { begin_without, pull, recruit, teller }
 import ./samples { deal, line_of, sorry }
 import ./speech { favor_name, stated }
 
@@ -89,5 +91,111 @@ test "whichever member of any family stays at home, both kinds of tale begin, an
       expect with_everyone(family).weight
         == 4 + whole.helpers.sum(who => Int(who.strength)) - absent.strength
     }
+  }
+}
+
+fn conditions_of(tab: BrowserTab, name: Str) -> List<Text> {
+  tab.texts(css(".helper[aria-label='{name}'] q"))
+}
+
+fn is_pictured(tab: BrowserTab, who: Who) -> Bool { tab.count(css("[data-who={who.name}]")) > 0 }
+
+fn line_up_without_the_donkey(tab: BrowserTab) {
+  for _ in 0..3 { pull(tab) }
+  recruit(tab, "Granny Dot", "the sticky bun")
+  recruit(tab, "Cousin Fig", "the kite")
+  recruit(tab, "the mouse", "the cheese")
+  recruit(tab, "Uncle Boris", "the seashell")
+  recruit(tab, "Cousin Tilly", "a sorry from Granny Dot")
+}
+
+test "with the donkey at home, the others close up, and drop their quarrels with him"
+    with test_tabs {
+  tab = begin_without("The donkey")
+  expect tab.texts(css(".gauge")) == ["Strength 4 of 16"]
+  for newcomers in [
+    "Cousin Fig, Granny Dot and the goose",
+    "Cousin Tilly and Uncle Boris",
+    "the mouse",
+  ] {
+    pull(tab)
+    expect teller(tab).ends_with("The noise brought out {newcomers}.")
+  }
+
+  tab.click("Ask the goose")
+  tab.click("Ask Granny Dot")
+  expect conditions_of(tab, "the goose").is_empty()
+  expect conditions_of(tab, "Granny Dot") == ["I won’t hold Cousin Fig. Ugh, a jammy coat!"]
+}
+
+test "with the donkey at home, seven win after a reload, and supper seats eight" with test_tabs {
+  tab = begin_without("The donkey")
+  line_up_without_the_donkey(tab)
+  tab.reload()
+  pull(tab)
+  expect teller(tab) == "All 7 of them pulled together, and up came the turnip!"
+  tab.click("To supper!")
+  expect tab.count(css(".guests li")) == 8 and tab.count(css(".feast .figure")) == 8
+  tab.click("Read from the start")
+  for page in 1..=4 {
+    expect tab.is_visible("Page {page} of 4")
+    expect not tab.screen().contains("donkey") and not tab.screen().contains("hee-hawing")
+    if page < 4 { tab.click("Turn the page") }
+  }
+}
+
+test "with Granny Dot at home, Cousin Tilly has no sorry to ask for, and takes the bun"
+    with test_tabs {
+  tab = begin_without("Granny Dot")
+  expect tab.texts(css(".gauge")) == ["Strength 4 of 18"] and not is_pictured(tab, :granny)
+  for _ in 0..3 { pull(tab) }
+  recruit(tab, "the donkey", "the honey pot")
+  recruit(tab, "Cousin Fig", "the kite")
+  recruit(tab, "the mouse", "the cheese")
+  recruit(tab, "Uncle Boris", "the seashell")
+  recruit(tab, "Cousin Tilly", "the sticky bun")
+  expect tab.texts(css(".helper[aria-label='Cousin Tilly'] .offer")) == ["the sticky bun"]
+  expect conditions_of(tab, "Cousin Tilly")
+    == ["I won’t stand next to the goose. Not after the honking!"]
+  pull(tab)
+  expect tab.is_visible("To supper!")
+}
+
+test "with the pig at home, who isn't in the family, the same seven say the same things"
+    with test_tabs {
+  tabs = [begin_without("The pig"), open_tab("/", browser: "other")]
+  expect not is_pictured(tabs[0], :pig) and is_pictured(tabs[1], :pig)
+  for tab in tabs {
+    for _ in 0..3 { pull(tab) }
+    for who in make_family(529, :enormous).helpers { tab.click("Ask {who.title}") }
+  }
+
+  expect tabs[0].count(css(".helper")) == 7 and tabs[0].screen() == tabs[1].screen()
+}
+
+test "when everyone pulls, that's everyone who came" with test_tabs {
+  tab = begin_without("The donkey", needs_everyone: true)
+  expect tab.texts(css(".gauge, .hugs-left")) == ["Strength 4 of 18", "Hugs left: 1"]
+  line_up_without_the_donkey(tab)
+  pull(tab)
+  expect teller(tab) == "They pulled with a strength of 16, but needed 2 more."
+  recruit(tab, "the goose", "the honey pot")
+  for _ in 0..5 { tab.click("Move the goose forward") }
+  pull(tab)
+  expect teller(tab) == "All 8 of them pulled together, and up came the turnip!"
+  expect tab.texts(css(".hugs-left")) == ["Hugs left: 1"]
+}
+
+test "the how-to-play shows someone else in place of whoever is at home" with test_tabs {
+  (absent, gauge, faces) = each(
+    ("Nobody", "Strength 4 of 19", ["child", "pig", "granny", "mouse"]),
+    ("The pig", "Strength 4 of 19", ["child", "goat", "granny", "mouse"]),
+    ("Granny Dot", "Strength 4 of 16", ["child", "pig", "uncle", "mouse"]),
+    ("The mouse", "Strength 4 of 18", ["child", "pig", "granny", "cat"]),
+  )
+  tab = begin_without(absent, number: 11, size: "Big", needs_everyone: true)
+  expect tab.texts(css(".gauge")) == [gauge]
+  for i, face in faces {
+    expect tab.attribute(css(".how-to-play li:nth-child({i + 1}) .portrait"), "data-who") == face
   }
 }

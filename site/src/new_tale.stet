@@ -1,6 +1,7 @@
 // The form that starts another tale, or puts the readers' names in this one.
 import widgets/dialog { Dialog }
 import ./art/garden { Turnip }
+import ./cast { Who }
 import ./game
 import ./generate { FamilyNumber, TurnipSize, last_family_number }
 import ./names { Names, capitalized, is_too_long, longest_name }
@@ -10,6 +11,7 @@ pub view NewTale(on.close) {
   var child = game.names.child
   var size = game.size
   var needs_everyone = game.tale.family.needs_everyone
+  var at_home = game.tale.family.at_home
   var number = FamilyNumber.of(Random.below(last_family_number) + 1)
 
   live chosen = Names.typed(@parent, @child)
@@ -29,7 +31,7 @@ pub view NewTale(on.close) {
       if not is_agreed { return }
     }
 
-    game.begin(family_number, @size, @needs_everyone, called)
+    game.begin(family_number, @size, @needs_everyone, @at_home, called)
     await on.close()
   }
 
@@ -79,14 +81,25 @@ pub view NewTale(on.close) {
           "Nobody sits out. Treats can be shared, and a hug mends a quarrel."
         </small>
       </label>
-      <label>
-        "Family number"
-        <input aria-label="Family number" inputmode="numeric" required value={edit @number}/>
-        <small>
+      <div class="who-comes">
+        <label>
+          "Family number"
+          <input aria-label="Family number" inputmode="numeric" required value={edit @number}/>
+        </label>
+        <label>
+          "Stays at home"
+          <select aria-label="Stays at home" value={edit @at_home}>
+            <option value="">"Nobody"</option>
+            for who in Who.all.filter(it => it.is_helper()) {
+              <option value={who.name}>{capitalized(who.title)}</option>
+            }
+          </select>
+        </label>
+        <small class="muted">
           "The same number and size always bring the same family. "
           "Beginning replaces your tale of family {game.number}, and its book."
         </small>
-      </label>
+      </div>
       <footer>
         <button type="button" class="ghost" on.click={on.close()}>"Cancel"</button>
         <button

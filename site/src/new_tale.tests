@@ -1,6 +1,7 @@
 import test_tabs { css, open_tab, role, wait }
 import ./play {
-  begin_with_everyone, open_ready_to_win, open_small_tale, pull, recruit, teller, win,
+  begin_with_everyone, begin_without, open_ready_to_win, open_small_tale, pull, recruit, teller,
+  win,
 }
 
 with test_tabs
@@ -235,4 +236,60 @@ test "the box starts as it is in the current tale, and only Begin acts on it" {
   expect tab.count(css(".how-to-play li")) == 3
   tab.click("New tale")
   expect not tab.is_checked("Everyone pulls")
+}
+
+test "the list has Nobody and the fifteen helpers, and a first visit has nobody at home" {
+  tab = open_tab("/")
+  tab.click("New tale")
+  expect tab.value("Stays at home") == ""
+  expect tab.texts(css("option")) == [
+    "Nobody", "Granny Dot", "Grandpa Ivo", "Aunt Bertha", "Uncle Boris", "Cousin Fig",
+    "Cousin Tilly", "Auntie Maud", "The cow", "The donkey", "The pig", "The goat", "The dog",
+    "The cat", "The goose", "The mouse",
+  ]
+}
+
+test "the list starts as it is in the current tale, and only Begin acts on it" {
+  (absent, chosen, gauge) = each(
+    ("The donkey", "donkey", "Strength 4 of 16"),
+    ("The goose", "goose", "Strength 4 of 19"),
+    ("The pig", "pig", "Strength 4 of 21"),
+  )
+  tab = begin_without(absent)
+  tab.reload()
+  tab.click("New tale")
+  expect tab.value("Stays at home") == chosen
+  tab.type("Stays at home", "Nobody")
+  tab.type("The child", "Ada")
+  tab.click("Only change the names")
+  expect tab.texts(css(".gauge")) == [gauge]
+
+  tab.click("New tale")
+  expect tab.value("Stays at home") == chosen
+  tab.type("Stays at home", "Nobody")
+  tab.type("Family number", "529")
+  tab.click("Begin")
+  expect tab.texts(css(".gauge")) == ["Strength 4 of 21"]
+  tab.click("New tale")
+  expect tab.value("Stays at home") == ""
+}
+
+test "on a phone, the list and Begin are both in sight, with no sideways scrolling" {
+  set_time_limit(2m)
+  tab = open_tab("/")
+  tab.resize(360, 740)
+  tab.click("New tale")
+  tab.type("Stays at home", "Auntie Maud")
+  wait(1s)
+  expect not tab.overflows_horizontally(css("html, .new-tale"))
+  form = tab.bounding_box(css(".new-tale"))
+  for control in ["Stays at home", "Begin"] {
+    box = tab.bounding_box(control)
+    expect box.x + box.width <= 360.0 and box.y + box.height <= min(form.y + form.height, 740.0)
+  }
+
+  tab.click("Begin")
+  expect not tab.overflows_horizontally(css("html"))
+  tab.click("New tale")
+  expect tab.value("Stays at home") == "maud"
 }

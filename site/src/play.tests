@@ -64,6 +64,23 @@ pub fn begin_with_everyone(number: Int, size: Str) -> BrowserTab {
   tab
 }
 
+// Opens the page for the first time, and begins a tale that someone stays out of.
+pub fn begin_without(
+  absent: Str,
+  number: Int = 529,
+  size: Str = "Enormous",
+  needs_everyone: Bool = false,
+) -> BrowserTab {
+  tab = open_tab("/")
+  tab.click("New tale")
+  tab.click(size)
+  if needs_everyone { tab.click("Everyone pulls") }
+  tab.type("Family number", "{number}")
+  tab.type("Stays at home", absent)
+  tab.click("Begin")
+  tab
+}
+
 pub fn teller(tab: BrowserTab) -> Text { tab.texts(css(".teller")).join("") }
 
 pub fn recruit(tab: BrowserTab, name: Str, favor: Str) {

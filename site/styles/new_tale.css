@@ -34,3 +34,17 @@ dialog.confirm {
   border-color: var(--turnip);
   background: #fbeef7;
 }
+
+/* The list shares the number's row, so that Begin stays in sight on a phone. */
+.who-comes {
+  display: grid;
+  grid-template-columns: max-content minmax(0, 1fr);
+  column-gap: 10px;
+}
+
+.who-comes input {
+  width: 0;
+  min-width: 100%;
+}
+
+.who-comes small { grid-column: 1 / -1; }

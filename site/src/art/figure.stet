@@ -63,7 +63,7 @@ pub view HalfOnString(favor: Favor, reach: F64, height: F64) {
 
 // Head and shoulders, at the same size for everyone.
 pub view Portrait(who: Who, mood: Mood) {
-  <svg class="drawing portrait" viewBox="-54 -60 108 108" aria-hidden="true">
+  <svg class="drawing portrait" viewBox="-54 -60 108 108" data-who={who.name} aria-hidden="true">
     <path d="M-18 22q-12 14 -14 34h64q-2 -20 -14 -34z" fill={look(who).coat}/>
     <Head who={who} mood={mood}/>
   </svg>
