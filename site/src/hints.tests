@@ -3,11 +3,15 @@ import test_tabs { BrowserTab, css, open_tab }
 import ./cast { Helper }
 import ./generate { FamilyNumber, TurnipSize, make_family }
 import ./home { leaving_at_home }
+import ./everyone { with_everyone }
+import ./names { capitalized }
 import ./play {
-  begin_with_everyone, fig_and_wish, open_small_tale, open_without_the_goose, pull, recruit, teller,
+  begin_with_everyone, begin_without, fig_and_wish, open_small_tale, open_without_the_goose, pull,
+  recruit, teller,
 }
 import ./refrain { recitation }
 import ./samples { deal, fiddle, gathering, small_family }
+import ./words { marks }
 import ./winnable { follow_hint }
 
 test "hints win with any family, from any muddle" (
@@ -235,4 +239,52 @@ test "the page has a button for each hint when everyone pulls, with both hugs sp
   }
 
   expect tab.is_visible("To supper!") and taken_back == 2
+}
+
+fn expect_no_sign_of(tab: BrowserTab, absent: Who) {
+  words = tab.screen().lower_ascii()
+  own = marks(absent)
+  for sign in [absent.title, own.back, own.grip, own.charm, own.misdeed] {
+    expect not words.contains(sign.lower_ascii())
+  }
+
+  expect tab.count(css("[data-who={absent.name}]")) == 0
+}
+
+test "whoever stays at home is in no word or picture, from the first page through the hints to the book"
+    with test_tabs {
+  set_time_limit(5m)
+  absent = each(Who.all.filter_map(who => Helper.of(who)))
+  needs_everyone = each(true, false)
+
+  // It's the first family in which somebody has something to say about them.
+  var number = 1
+  while make_family(number, :big).demands.all(it => it.condition.subject() != absent)
+      and absent != :mouse {
+    number += 1
+  }
+
+  family = leaving_at_home(make_family(number, :big), absent)
+  var tale = Tale(if needs_everyone { with_everyone(family) } else { family })
+  tab = begin_without(
+    capitalized(absent.title),
+    number: number,
+    size: "Big",
+    needs_everyone: needs_everyone,
+  )
+  while not tale.is_won() {
+    if not tale.attempts.is_empty() { tab.click("Hint") }
+    expect_no_sign_of(tab, absent)
+    press_for(tab, next_hint(tale), tale)
+    follow_hint(edit tale)
+    expect_no_sign_of(tab, absent)
+  }
+
+  tab.click("To supper!")
+  expect_no_sign_of(tab, absent)
+  tab.click("Read from the start")
+  while tab.is_visible("Turn the page") {
+    expect_no_sign_of(tab, absent)
+    tab.click("Turn the page")
+  }
 }

@@ -82,7 +82,7 @@ class Page {
   // Waits for a control with this label, and clicks it, or types in it if there's some text.
   async use(label, text) {
     const attempt = (label, text) => {
-      const control = [...document.querySelectorAll("button, input")].find(
+      const control = [...document.querySelectorAll("button, input, select")].find(
         (it) => (it.ariaLabel ?? it.textContent) === label,
       );
       if (!control) return false;
@@ -91,6 +91,7 @@ class Page {
       } else {
         control.value = text;
         control.dispatchEvent(new InputEvent("input", { bubbles: true }));
+        control.dispatchEvent(new Event("change", { bubbles: true }));
       }
 
       return new Promise((done) => requestAnimationFrame(() => done(true)));
@@ -117,11 +118,12 @@ class Page {
   }
 
   // Opens the page with no save, and fills in New tale.
-  async chooseFamily({ number, size, everyonePulls = false }) {
+  async chooseFamily({ number, size, everyonePulls = false, atHome }) {
     await this.open(null);
     await this.use("New tale");
     await this.use(size);
     if (everyonePulls) await this.use("Everyone pulls");
+    if (atHome) await this.use("Stays at home", atHome);
     await this.use("Family number", `${number}`);
   }
 
