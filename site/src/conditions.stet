@@ -21,11 +21,22 @@ pub Demand is Json
 
 // The other party to the quarrel, if it has one.
 pub fn Condition.subject(self) -> Who? {
+  claim every who: Who { (result == who) == mentions(self, who) }
+
   match self {
     :wont_hold(who) | :wont_be_held_by(who) | :apart_from(who) | :next_to(who) => who
     :jealous_of(who, _) | :sorry_must_help(who) => who
     :last | :not_last => none
   }
+}
+
+pub spec fn mentions(condition: Condition, who: Who) -> Bool {
+  condition == :wont_hold(who)
+    or condition == :wont_be_held_by(who)
+    or condition == :apart_from(who)
+    or condition == :next_to(who)
+    or condition == :sorry_must_help(who)
+    or any treat: Treat { condition == :jealous_of(who, treat) }
 }
 
 pub fn Condition.yields_to_a_hug(self) -> Bool { self is not :sorry_must_help(_) }
@@ -63,6 +74,18 @@ pub fn is_parted_from_sharer(who: Who, line: Line) -> Bool {
 
   sharer = line.sharer_with(who) else return false
   Demand { who, condition: :next_to(sharer) }.is_broken(line)
+}
+
+pub proof fn hugs_move_nobody(line: Line, hugged: Line) {
+  require hugged.bargains == line.bargains
+
+  claim every demand: Demand { demand.is_broken(hugged) == demand.is_broken(line) }
+  claim every who: Who {
+    is_parted_from_sharer(who, hugged) == is_parted_from_sharer(who, line)
+  }
+
+  prove every demand: Demand { demand.is_broken(hugged) == demand.is_broken(line) }
+  prove every who: Who { hugged.sharer_with(who) == line.sharer_with(who) }
 }
 
 // Whether `back` has hold of `front`, as someone watching the whole line would see it.

@@ -1,7 +1,7 @@
 // A family is one puzzle: who there is to ask, what they want, and how heavy the turnip is.
 import json { Json }
 import ./cast { Helper, Who }
-import ./conditions { Demand, is_parted_from_sharer }
+import ./conditions { Demand, hugs_move_nobody, is_parted_from_sharer }
 import ./favors { Bargain }
 import ./line { Line }
 import ./repeats { has_no_repeats, without_repeats }
@@ -61,7 +61,7 @@ pub fn Family.around(
   require line.is_ordinary()
 
   claim result.winning_line == line and result.weight == line.strength()
-  claim not result.needs_everyone
+  claim not result.needs_everyone and result.at_home is none
 
   helpers = without_repeats(arrivals.filter(who => who.is_helper()) + line.helpers())
   Family {
@@ -106,6 +106,16 @@ pub fn Family.without(self, absent: Helper) -> Family {
 
 // The same family with an ordinary turnip of this weight, or none if this line doesn't pull it up.
 pub fn Family.weighing(self, weight: Int, line: Line) -> Family? {
+  claim if result is some(family) {
+    family.weight == weight
+      and family.winning_line == line
+      and not family.needs_everyone
+      and family.helpers == @helpers
+      and family.offers == @offers
+      and family.demands == @demands
+      and family.at_home == @at_home
+  }
+
   is_answer = line.is_ordinary()
     and line.bargains.all(it => @offers.has(it))
     and outcome(@demands, weight, line) == :pulled_up
@@ -149,11 +159,7 @@ pub proof fn more_hugs_still_win(family: Family, line: Line, hugged: Line) {
 
   claim if family.pull(line) == :pulled_up { family.pull(hugged) == :pulled_up }
 
-  prove every demand: Demand { demand.is_broken(hugged) == demand.is_broken(line) }
-  prove every who: Who { hugged.sharer_with(who) == line.sharer_with(who) }
-  prove every who: Who {
-    is_parted_from_sharer(who, hugged) == is_parted_from_sharer(who, line)
-  }
+  hugs_move_nobody(line, hugged)
 }
 
 // If everyone is needed, no line wins while any of the family sits out.

@@ -1,9 +1,10 @@
 // Hints lead to the family's own winning line, a step at a time, working back from the turnip.
 // Its hugs come last. But a line that only lacks some of the hugs that are left is given those.
 import ./cast { Who }
-import ./conditions { Demand, is_parted_from_sharer }
-import ./family { more_hugs_still_win }
+import ./conditions { Demand, hugs_move_nobody, is_parted_from_sharer }
+import ./family { more_hugs_still_win, nobody_can_be_spared }
 import ./favors { Bargain }
+import ./line { Line }
 import ./names { Names }
 import ./speech { favor_name, stated }
 import ./tale { Tale }
@@ -93,6 +94,48 @@ pub fn next_hint(tale: Tale) -> Hint {
   :take_back(given.keys().first_where(hug => not needed.has(hug)) else panic("the hugs ran out"))
 }
 
+// If the hugs that are left can win the player's line as it stands, the hint is one of those hugs.
+pub proof fn own_line_is_kept(tale: Tale, hugged: Line) {
+  require hugged.bargains == tale.line.bargains
+    and every hug in tale.line.hugs { hugged.hugs.has(hug) }
+  require tale.family.allows(hugged) and tale.family.pull(hugged) == :pulled_up
+  require tale.family.pull(tale.line) != :pulled_up
+
+  claim next_hint(tale) is :hug(demand)
+    and hugged.hugs.has(demand)
+    and not tale.line.hugs.has(demand)
+
+  hugs_were_enough(tale, hugged)
+  prove tale.family.needs_everyone
+  prove every who in tale.family.helpers { hugged.has(who) } by {
+    if not hugged.has(who) { nobody_can_be_spared(tale.family, hugged, who) }
+  }
+
+  everyone_has_come(tale)
+}
+
+proof fn hugs_were_enough(tale: Tale, hugged: Line) {
+  require hugged.bargains == tale.line.bargains
+  require every hug in tale.line.hugs { hugged.hugs.has(hug) }
+  require hugged.hugs.size <= tale.family.hugs() and tale.family.pull(hugged) == :pulled_up
+
+  claim would_hugs_win(tale) and every demand in upsets(tale) { hugged.hugs.has(demand) }
+
+  hugs_move_nobody(tale.line, hugged)
+  prove every demand in tale.family.demands { not demand.is_upsetting(hugged) }
+  prove every demand in upsets(tale) { hugged.hugs.has(demand) and not tale.line.hugs.has(demand) }
+  pigeonhole(upsets(tale) + tale.line.hugs.keys(), hug => hug, hugged.hugs.keys())
+  prove upsets(tale).size <= tale.hugs_left()
+}
+
+proof fn everyone_has_come(tale: Tale) {
+  require every who in tale.family.helpers { tale.line.has(who) }
+
+  claim tale.present() == tale.family.helpers
+
+  if tale.family.helpers.last() is some(last) { prove tale.present().has(last) }
+}
+
 // Whether the line would win as it stands, with no more hugs than are left. Where there are hugs, a
 // line is only strong enough if everyone is in it.
 pub fn would_hugs_win(tale: Tale) -> Bool {
@@ -104,6 +147,10 @@ pub fn would_hugs_win(tale: Tale) -> Bool {
 
 // The conditions that make someone let go.
 pub fn upsets(tale: Tale) -> List<Demand> {
+  claim every demand: Demand {
+    result.has(demand) == (tale.family.demands.has(demand) and demand.is_upsetting(tale.line))
+  }
+
   tale.family.demands.filter(it => it.is_upsetting(tale.line))
 }
 

@@ -1,11 +1,30 @@
 // Leaves one of the cast at home. The family's own answer may not hold together without them, so
 // this searches for another, and `Family.weighing` checks the line that's found.
 import ./cast { Helper }
+import ./conditions { mentions }
 import ./everyone { arrange }
 import ./family { Family }
 import ./line { Line }
 
 pub fn leaving_at_home(family: Family, absent: Helper) -> Family {
+  claim result.at_home == absent and not result.needs_everyone
+
+  // The others come out in the same order, and nobody takes the empty place.
+  claim result.helpers == family.helpers.filter(who => who != absent)
+
+  // They keep all their terms but those that mention the one at home, and get no new ones.
+  claim result.offers
+    == family.offers.filter(it => it.who != absent and it.favor != :apology(absent))
+  claim result.demands
+    == family.demands.filter(it => it.who != absent and not mentions(it.condition, absent))
+
+  // Nobody has to make up the missing strength, and a stranger takes nothing off the turnip.
+  claim if family.helpers.has(absent) {
+    result.weight == min(family.weight - absent.strength, result.winning_line.strength())
+  } else {
+    result.weight == family.weight and result.winning_line == family.winning_line
+  }
+
   others = family.without(absent)
   if not family.helpers.has(absent) {
     return others.weighing(family.weight, family.winning_line) else panic("a stranger was missed")

@@ -1,7 +1,7 @@
 // One telling of the story: a family, and all that the player has done with it.
 import json { Json }
 import ./cast { Who }
-import ./conditions { Demand }
+import ./conditions { Demand, mentions }
 import ./family { Family, Outcome, arrived_after, nobody_can_be_spared }
 import ./favors { Bargain }
 import ./line { Line, after_joining, after_striking, all_but, has_kept_hugs, is_move }
@@ -54,6 +54,20 @@ pub fn Tale.present(self) -> List<Who> {
   claim if 2 * @attempts.size >= @family.helpers.size { result == @family.helpers }
 
   arrived_after(@family.helpers, @attempts.size)
+}
+
+// Whoever stays at home never comes out, and neither pulls nor says sorry in the line or the book.
+pub proof fn stays_out_of_the_tale(tale: Tale, absent: Who) {
+  require tale.family.at_home == absent
+
+  claim not tale.present().has(absent) and not tale.asked.has(absent)
+  claim is_left_out(absent, tale.line) and every line in tale.attempts { is_left_out(absent, line) }
+}
+
+spec fn is_left_out(who: Who, line: Line) -> Bool {
+  not line.everyone().has(who)
+    and line.bargains.all(it => it.favor != :apology(who))
+    and every hug in line.hugs { hug.who != who and not mentions(hug.condition, who) }
 }
 
 // Those whom the latest pull brought out.
@@ -140,6 +154,8 @@ pub fn Tale.hug(edit self, demand: Demand) {
   claim every hug: Demand {
     @line.hugs.has(hug) == (old @line.hugs.has(hug) or (is_welcome and hug == demand))
   }
+
+  claim @line.hugs.size <= old @line.hugs.size + 1
 
   if not @is_won() and @can_hug(demand) { @line.hug(demand) }
 }

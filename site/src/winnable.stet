@@ -1,9 +1,9 @@
 // The proof that nobody can lose. The page never runs this, but it makes the page's own moves.
 import ./cast { Who }
-import ./conditions { Demand }
+import ./conditions { Demand, hugs_move_nobody }
 import ./family { Family }
 import ./favors { Bargain }
-import ./hints { next_hint, settled_places }
+import ./hints { next_hint, settled_places, upsets, would_hugs_win }
 import ./line { Line, after_joining, after_striking, all_but }
 import ./tale { Tale }
 
@@ -42,9 +42,13 @@ pub fn follow_hint(edit tale: Tale) {
       prove settled_places(tale.line.bargains, answer) >= settled
     }
     :hug(demand) => {
-      spec unhugged = tale.line
+      spec unhugged = tale
       tale.hug(demand)
-      proof hugging_leaves_fewer(tale.family, unhugged, tale.line, demand)
+      proof if would_hugs_win(unhugged) {
+        hugging_calms(unhugged, tale, demand)
+      } else {
+        hugging_leaves_fewer(tale.family, unhugged.line, tale.line, demand)
+      }
     }
     :take_back(demand) => {
       spec hugged = tale.line
@@ -91,7 +95,41 @@ spec fn distance(tale: Tale) -> Int {
     2 * tale.family.demands.size + 1
   }
 
-  max(tale.family.helpers.size - tale.attempts.size, 0) + 2 * chores + line.size + hug_chores
+  // Once hugs alone would win, only they are left to do, which is less than in any other line.
+  line_chores = if would_hugs_win(tale) {
+    upsets(tale).size
+  } else {
+    tale.family.demands.size + 1 + 2 * chores + line.size + hug_chores
+  }
+
+  max(tale.family.helpers.size - tale.attempts.size, 0) + line_chores
+}
+
+proof fn hugging_calms(before: Tale, after: Tale, given: Demand) {
+  require would_hugs_win(before) and before.can_hug(given) and given.is_upsetting(before.line)
+  require identical(after.family, before.family) and after.line.bargains == before.line.bargains
+  require after.line.hugs.size <= before.line.hugs.size + 1
+  require every hug: Demand {
+    after.line.hugs.has(hug) == (before.line.hugs.has(hug) or hug == given)
+  }
+
+  claim would_hugs_win(after) and upsets(after).size < upsets(before).size
+
+  hugs_move_nobody(before.line, after.line)
+  if before.family.demands.find(given) is some(at) {
+    count_differs_at(
+      before.family.demands,
+      at,
+      it => it.is_upsetting(before.line),
+      it => it.is_upsetting(after.line),
+    )
+  }
+
+  prove upsets(after).size == before.family.demands.count(it => it.is_upsetting(after.line))
+  prove upsets(before).size == before.family.demands.count(it => it.is_upsetting(before.line))
+  prove upsets(after).size < upsets(before).size
+  prove after.line.strength() == before.line.strength()
+  prove every demand in upsets(after) { upsets(before).has(demand) }
 }
 
 spec fn hugs_to_give(family: Family, line: Line) -> Int {
