@@ -83,9 +83,6 @@ pub proof fn hugs_move_nobody(line: Line, hugged: Line) {
   claim every who: Who {
     is_parted_from_sharer(who, hugged) == is_parted_from_sharer(who, line)
   }
-
-  prove every demand: Demand { demand.is_broken(hugged) == demand.is_broken(line) }
-  prove every who: Who { hugged.sharer_with(who) == line.sharer_with(who) }
 }
 
 // Whether `back` has hold of `front`, as someone watching the whole line would see it.

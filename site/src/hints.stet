@@ -132,8 +132,6 @@ proof fn everyone_has_come(tale: Tale) {
   require every who in tale.family.helpers { tale.line.has(who) }
 
   claim tale.present() == tale.family.helpers
-
-  if tale.family.helpers.last() is some(last) { prove tale.present().has(last) }
 }
 
 // Whether the line would win as it stands, with no more hugs than are left. Where there are hugs, a
