@@ -52,10 +52,10 @@ It's written in Stet, whose pages are experimental. It has only been tried in Ch
 
 - The list starts as it is in the current tale, and only Begin acts on it. A first visit, a save from before this choice and the tale that replaces a damaged save have nobody at home.
 - Whoever stays at home is in no word or picture of the tale, its hints or its book. Only the form names them. Where the how-to-play has their picture, it shows someone else.
-- A number and size bring the same family, less that helper. If they weren't in it, the puzzle is unchanged.
+- A number and size bring the same family, less that helper. If they weren't in it, the puzzle is unchanged. The form's "7 to ask" still counts the whole family.
 - The others come out in the same order, three and then two at a time. So one of them may now speak of someone who only comes out at the next pull.
 - They keep their favors and conditions, except those that mention the one at home, such as a sorry from them.
-- The turnip is lighter by the strength of the one at home, even if the winning line had no need of them. **If no line of the others could pull that much, it weighs what their strongest line can pull,** since every family must be able to win. That can happen when the one at home kept two quarrelers apart, or owed someone a sorry.
+- The turnip is lighter by the strength of the one at home, even if the winning line had no need of them. **If no line of the others could pull that much, it weighs what their strongest line can pull,** since every family must be able to win. That's so for about one in eighteen choices of a family and one of its members, as when the one at home kept two quarrelers apart, or owed someone a sorry. Family 36, big, weighs 17, and 11 without the donkey, whose strength is 5.
 - When everyone pulls, that's everyone who came, and the weight and the hugs follow the usual rules for them.
 
 ## What's proved, and what's only tested
@@ -70,11 +70,13 @@ It's written in Stet, whose pages are experimental. It has only been tried in Ch
 | In the line and in each of the book's pulls, no more hugs are in use than the child has. Each is for a stated condition of someone in that line, and never for a sorry. An ordinary tale has no shares or hugs. | That the child has the fewest hugs that can win. That's compared with a plain search of every line for some 300 families, and with known answers for two gigantic ones. |
 | Until the tale is won, anyone who has come out can be asked, and a bargain, an allowed share or hug, taking a hug back, a move and sitting out each take effect: a newcomer joins at the tail, whoever loses a favor leaves, and the rest keep their favors and their order. A hug stays until it's taken back or its helper leaves. After the win, the line and the book can't change. | That each button and drag makes the right move. |
 | A helper lets go exactly when they stand apart from their sharer, or one of their own conditions is broken and not hugged, judged by who holds whom and who has what. A line that wins still wins with more hugs. The turnip comes up exactly when nobody lets go and the strengths of those in the line add up to at least its weight. | That each apology comes with the condition that its giver is in the line, which is tested for all 29,997 families. |
-| Making an ordinary family never panics. Every family has a line of its own helpers, on their own terms, that pulls up the turnip with the hugs that the child has. When everyone pulls, the helpers, favors and conditions are the ordinary family's, and no line wins while anyone sits out. Everyone comes out after enough pulls, and following the hints wins from any tale at all. | The line for everyone is searched for, and checked on every call. That the search finds one is tested for all 29,997 families, and the slowest are timed. Also only tested are that families are the size that was asked for, that it takes no more than 28 hints in an ordinary tale, the hints' wording, and that the page has a button for each. |
+| Making an ordinary family with nobody at home never panics. Every family has a line of its own helpers, on their own terms, that pulls up the turnip with the hugs that the child has. When everyone pulls, the helpers, favors and conditions are the ordinary family's, and no line wins while anyone sits out. Everyone comes out after enough pulls, and following the hints wins from any tale at all. | The line for everyone is searched for, and checked on every call. That the search finds one is tested for all 29,997 families, and the slowest are timed. Also only tested are that families are the size that was asked for, that it takes no more than 28 hints in an ordinary tale, the hints' wording, and that the page has a button for each. |
+| If the hugs that are left can win the line as it stands, and it doesn't win yet, the hint is one of those hugs. | That Hint shows it, in the right words. |
+| Whoever stays at home never comes out, is in nobody's favors or conditions, and neither pulls nor says sorry in the line or in any of the book's pulls. The others keep their order and all their other terms. If the one at home was in the family, an ordinary turnip is lighter by at least their strength, and otherwise it weighs the same. | The new winning line is searched for, and checked on every call. That both kinds of tale begin, and take some help, is tested for every member of every family. That the turnip is no lighter than it has to be is compared with a plain search for some 1,000 families, and the hugs for some 300. Also only tested are that no word or picture shows the one at home, that the form passes on the choice, and that with nobody at home all 29,997 families and weights are as they were. |
 | A new tale is only begun after the page has found no pull in the old one, or the player has said yes to a question, given the same model. | Finding the pull, the question's words and buttons, and that nothing else that's pressed loses a pull. |
 | Supper has exactly one seat for everyone in the family, with the favor and the sharer that they had in the line, and whether they were hugged. | Everything that's drawn, and when, and the saving, paging and printing. |
 
-**A saved tale is checked as it's loaded,** against the proved rules above about families, lines, shares, hugs and pulls. If it breaks one or can't be read at all, it's set aside for a fresh tale, and the page says so until the next pull or new tale. If only its names clash, they go back to Mama and Pip, with no message, and the tale is kept. Nothing checks that a saved family is the one that its number gives, so one that's edited by hand can have an apology that counts while its giver sits out, or more hugs than the fewest.
+**A saved tale is checked as it's loaded,** against the proved rules above about families, lines, shares, hugs, pulls and mentions of whoever is at home. If it breaks one or can't be read at all, it's set aside for a fresh tale, and the page says so until the next pull or new tale. If only its names clash, they go back to Mama and Pip, with no message, and the tale is kept. Nothing checks that a saved family is the one that its number gives, so one that's edited by hand can have an apology that counts while its giver sits out, or more hugs than the fewest.
 
 Only whole names are compared. So a reader may be called Pop, Tilly or "the turnip", and those words may then be heard elsewhere in the refrain too. A name that borrows a look-alike letter from another alphabet counts as a different name.
 
@@ -86,10 +88,10 @@ It's in site/src, and its styles are in site/styles. The scripts in test/ check 
 
 | Part | Files |
 |-|-|
-| Rules | cast, favors, line, conditions, family, generate, everyone, tale, hints, supper, repeats |
+| Rules | cast, favors, line, conditions, family, generate, everyone, home, tale, hints, supper, repeats |
 | The proof that the hints win | winnable |
 | Words | names, words, speech, refrain, narration, story |
 | State | game, recital, voice |
 | Views | app, field, scene, cards, verses, book, new_tale, and the drawings in art/ |
 
-It uses Stet's look, sortable, dialog, tooltips and icons. It leaves out toasts, since the storyteller's line gives the news, and the message about a damaged save has to stay; undo, since every change to the line can be made the other way; and tabs, since a book's pages are turned in order and are all printed.
+It uses Stet's look, sortable, dialog, tooltips and icons. It leaves out toasts, since the storyteller's line gives the news, and the message about a damaged save has to stay; undo, since every change to the line can be made the other way; tabs, since a book's pages are turned in order and are all printed; and combobox, since "Stays at home" has just sixteen fixed choices, which a plain select shows without a phone's keyboard.
