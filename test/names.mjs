@@ -67,6 +67,9 @@ await withPage(async (page) => {
     { number: 11, size: "Big" },
     { number: 2144, size: "Gigantic", everyonePulls: true },
     { number: 1, size: "Gigantic", everyonePulls: true },
+    { number: 529, size: "Enormous", atHome: "donkey" },
+    { number: 11, size: "Big", atHome: "mouse" },
+    { number: 2144, size: "Gigantic", atHome: "mouse" },
   ];
   for (const [i, family] of families.entries()) {
     const everyLength = (answer) => answer.map((_, length) => answer.slice(0, length));
