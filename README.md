@@ -60,21 +60,56 @@ It's written in Stet, whose pages are experimental. It has only been tried in Ch
 
 ## What's proved, and what's only tested
 
-| Proved | Where the proof stops, and tests take over |
-|-|-|
-| The refrain's text has one verse for each member of the line, from the tail, and then the closing couplet. A verse has that member's name, each of their own grudges once, with "until a hug" just when all that it stands for is hugged, the rhyme for their own favor, shared or whole, and nothing else. | The wording of each grudge, apology and couplet and of the readers' two rhymes, the adding of a verse's last comma, and that none of the phrases has one of the cast's names in it. |
-| A treat's name, its two rhymes and its line for supper each mention that treat and no other. | That the treats' verses rhyme, that a guest gets the line for their own treat, share or hug, and that no two guests get the same one. The rest of those words are mostly unchecked. |
-| The book has a cover, each pull that isn't a repeat, in order, and supper. What's read for a pull is the refrain of the line as it stood then, and its caption. Every recital is of a whole refrain or a whole page, given Stet's experimental model of pages. | That it's the current line or the open page that's recited, that the voice says each passage in turn, that the page prints the same words, and the captions' wording. |
-| Nobody shares a name, and neither reader's is blank, whether it was typed or loaded. A typed name of over 20 characters is refused too. Any other is taken whole, but for the spaces at its ends. | Which spellings count as the same name, or as blank, how characters are counted, and that the form passes on all that was typed. |
-| Nobody stands in two places, no treat goes to more than two, no sorry goes to more than one, and a family lists each helper and each of their terms once. Every helper in the line, or in one of the book's pulls, had come out, has been asked, and has a favor that they asked for. | That the cards show this, and put each condition in the right words. |
-| In the line and in each of the book's pulls, no more hugs are in use than the child has. Each is for a stated condition of someone in that line, and never for a sorry. An ordinary tale has no shares or hugs. | That the child has the fewest hugs that can win. That's compared with a plain search of every line for some 300 families, and with known answers for two gigantic ones. |
-| Until the tale is won, anyone who has come out can be asked, and a bargain, an allowed share or hug, taking a hug back, a move and sitting out each take effect: a newcomer joins at the tail, whoever loses a favor leaves, and the rest keep their favors and their order. A hug stays until it's taken back or its helper leaves. After the win, the line and the book can't change. | That each button and drag makes the right move. |
-| A helper lets go exactly when they stand apart from their sharer, or one of their own conditions is broken and not hugged, judged by who holds whom and who has what. A line that wins still wins with more hugs. The turnip comes up exactly when nobody lets go and the strengths of those in the line add up to at least its weight. | That each apology comes with the condition that its giver is in the line, which is tested for all 29,997 families. |
-| Making an ordinary family with nobody at home never panics. Every family has a line of its own helpers, on their own terms, that pulls up the turnip with the hugs that the child has. When everyone pulls, the helpers, favors and conditions are the ordinary family's, and no line wins while anyone sits out. Everyone comes out after enough pulls, and following the hints wins from any tale at all. | The line for everyone is searched for, and checked on every call. That the search finds one is tested for all 29,997 families, and the slowest are timed. Also only tested are that families are the size that was asked for, that it takes no more than 28 hints in an ordinary tale, the hints' wording, and that the page has a button for each. |
-| If the hugs that are left can win the line as it stands, and it doesn't win yet, the hint is one of those hugs. | That Hint shows it, in the right words. |
-| Whoever stays at home never comes out, is in nobody's favors or conditions, and neither pulls nor says sorry in the line or in any of the book's pulls. The others keep their order and all their other terms. If the one at home was in the family, an ordinary turnip is lighter by at least their strength, and otherwise it weighs the same. | The new winning line is searched for, and checked on every call. That both kinds of tale begin, and take some help, is tested for every member of every family. That the turnip is no lighter than it has to be is compared with a plain search for some 1,000 families, and the hugs for some 300. Also only tested are that no word or picture shows the one at home, that the form passes on the choice, and that with nobody at home all 29,997 families and weights are as they were. |
-| A new tale is only begun after the page has found no pull in the old one, or the player has said yes to a question, given the same model. | Finding the pull, the question's words and buttons, and that nothing else that's pressed loses a pull. |
-| Supper has exactly one seat for everyone in the family, with the favor and the sharer that they had in the line, and whether they were hugged. | Everything that's drawn, and when, and the saving, paging and printing. |
+The proofs are about the rules and the words, and not about the screen. **It's only tested that the page follows them:** that each button, drag and field passes on what was meant, that the cards, pictures and printed words show the right tale at the right time, and that saving, paging, printing and the voice work. Other gaps are given beside their rules.
+
+**The line**
+
+- Nobody stands in two places. No treat goes to more than two helpers, and no sorry to more than one. A family lists each helper, favor asked for and condition once.
+- Every helper in the line has come out, has been asked, and has a favor that they asked for. That goes for each pull in the book too.
+- No more hugs are in use than the child has, in the line or in the book. Each is for a stated condition of someone in that line, and never for a sorry. An ordinary tale has no shares or hugs.
+- Until the tale is won, the player can ask anyone who has come out, strike a bargain, move a helper or let one sit out. A newcomer joins at the tail, whoever loses a favor leaves, and the rest keep their favors and their order.
+- A share or a hug that's allowed takes effect, and a hug stays until it's taken back or its helper leaves. That none is refused when the rules allow it is only tested.
+- After the win, the line and the book's pulls can't change.
+
+**A pull**
+
+- A helper lets go exactly when they stand apart from their sharer, or one of their own conditions is broken and not hugged. That every sorry comes with the condition that its giver joins is only tested, for all 29,997 families.
+- The turnip comes up exactly when nobody lets go and the line's strength is at least its weight. More hugs never spoil a win.
+
+**Families and hints**
+
+- Every family has a line that wins, on its helpers' own terms and with the hugs that the child has. Everyone comes out after enough pulls.
+- Making an ordinary family with nobody at home never fails. When everyone pulls or someone stays at home, the winning line is searched for, and checked on every call. That the search finds one is only tested, for every family and each member who could stay at home.
+- When everyone pulls, the helpers, favors and conditions are the ordinary family's, and no line wins while anyone sits out.
+- Following the hints wins, whatever was done before. If the line doesn't win yet, but would with the hugs that are left, the hint is one of those hugs. That an ordinary tale takes at most 28 hints is only tested.
+- It's only tested that a family is the size that was asked for, that it takes some help to win, that a tale begins quickly, and that with nobody at home each number and size brings the family and weight that it always has.
+
+**Staying at home**
+
+- Whoever stays at home never comes out, never pulls or says sorry, and is in nobody's favors or conditions. That no word or picture shows them is only tested.
+- The others keep their order, and all their other favors and conditions.
+- An ordinary turnip is lighter by at least the strength of the one at home. If they weren't in the family, it weighs the same.
+
+It isn't proved that this turnip is no lighter than it has to be, or that the child has the fewest hugs that can win. Tests compare the weight with a plain search for some 1,000 families, and the hugs for some 300. Nearly all of those are big, which is the smallest size, and none is gigantic. The hugs of two gigantic families are compared with known answers.
+
+**The refrain, the book and supper**
+
+- The refrain has one verse for each member of the line, from the tail, and then the closing couplet. A verse has that member's name, each of their own grudges once, the rhyme for their own favor, shared or whole, and nothing else. A grudge lasts "until a hug" just when every condition that it tells of is hugged.
+- A treat's name, its two rhymes and its line for supper each mention that treat and no other.
+- The book has a cover, each pull that isn't a repeat, in order, and supper. What's read for a pull is the refrain of the line as it stood then, and its caption.
+- A recital is always begun with a whole refrain or a whole page. That it's the current line or the open page is only tested.
+- Supper has exactly one seat for everyone in the family, with the favor, the sharer and any hug that they had in the line. That each guest gets the right sentence, and no two the same one, is only tested.
+
+The phrases themselves aren't proved. Tests check that each condition, grudge, sorry, couplet, caption and hint says the right thing, that the verses rhyme, and that no rhyme or grudge has one of the cast's names in it. The story's other words are mostly unchecked.
+
+**Names, and a new tale**
+
+- Nobody shares a name, and neither reader's is blank, whether it was typed or loaded. A typed name of over 20 characters is refused too. Any other is taken whole, but for the spaces at its ends. How characters are counted, and which spellings count as the same or as blank, is only tested.
+- Begin only replaces a tale if the page found no pull in it, or the player said yes to a question. Finding the pull, asking the right question, and that nothing else that's pressed loses a pull, are only tested.
+
+The proofs about Begin and about recitals rest on Stet's model of pages, which is experimental.
+
+### Other limits
 
 **A saved tale is checked as it's loaded,** against the proved rules above about families, lines, shares, hugs, pulls and mentions of whoever is at home. If it breaks one or can't be read at all, it's set aside for a fresh tale, and the page says so until the next pull or new tale. If only its names clash, they go back to Mama and Pip, with no message, and the tale is kept. Nothing checks that a saved family is the one that its number gives, so one that's edited by hand can have an apology that counts while its giver sits out, or more hugs than the fewest.
 
