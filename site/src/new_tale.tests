@@ -293,3 +293,34 @@ test "on a phone, the list and Begin are both in sight, with no sideways scrolli
   tab.click("New tale")
   expect tab.value("Stays at home") == "maud"
 }
+
+const press_begin = "Press Begin to change who stays at home."
+
+test "the names can't be changed alone until the list is put back" {
+  tab = open_tab("/")
+  tab.click("New tale")
+  tab.type("The grown-up", "Dad")
+  tab.type("Stays at home", "Granny Dot")
+  expect tab.is_disabled("Only change the names") and tab.is_visible(press_begin)
+  tab.type("Stays at home", "Nobody")
+  expect not tab.is_visible(press_begin)
+  tab.click("Only change the names")
+  expect tab.texts(css(".verses b")) == ["Pip", "Dad"]
+  expect tab.texts(css(".gauge")) == ["Strength 4 of 21"]
+}
+
+test "the donkey stays at home through a change of names, and through Cancel or Escape" {
+  tab = begin_without("The donkey")
+  tab.click("New tale")
+  tab.type("The grown-up", "Dad")
+  expect not tab.is_visible(press_begin)
+  tab.click("Only change the names")
+  expect tab.texts(css(".verses b")) == ["Pip", "Dad"]
+
+  tab.click("New tale")
+  expect tab.value("Stays at home") == "donkey"
+  tab.type("Stays at home", "Nobody")
+  expect tab.is_visible(press_begin)
+  if each(true, false) { tab.click("Cancel") } else { tab.press("escape") }
+  expect tab.texts(css(".gauge")) == ["Strength 4 of 16"]
+}
