@@ -1,7 +1,8 @@
 import test_tabs { css, open_tab, role, wait }
+import ./cast { Helper }
 import ./play {
-  begin_with_everyone, begin_without, open_ready_to_win, open_small_tale, pull, recruit, teller,
-  win,
+  begin_with_everyone, begin_without, open_ready_to_win, open_small_tale, option_for, pull, recruit,
+  teller, win,
 }
 
 with test_tabs
@@ -323,4 +324,24 @@ test "the donkey stays at home through a change of names, and through Cancel or 
   expect tab.is_visible(press_begin)
   if each(true, false) { tab.click("Cancel") } else { tab.press("escape") }
   expect tab.texts(css(".gauge")) == ["Strength 4 of 16"]
+}
+
+test "only Cancel closes the form on a choice of who stays at home that the tale hasn't got" (
+  before: Helper?,
+  chosen: Helper?,
+  is_changed_elsewhere: Bool,
+) {
+  set_time_limit(2m)
+  tab = begin_without(option_for(if is_changed_elsewhere { chosen } else { before }))
+  tab.click("New tale")
+  tab.type("The child", "Ada")
+  tab.type("Stays at home", option_for(chosen))
+  if is_changed_elsewhere { begin_without(option_for(before)).close() }
+  is_warned = tab.is_visible(press_begin)
+
+  // Whichever of the other buttons comes first is pressed.
+  tab.click(tab.texts(css(".new-tale button:not(:disabled)"))[1])
+  tab.click("New tale")
+  expect tab.value("Stays at home") == (chosen?.name else "") and tab.value("The child") == "Ada"
+  expect is_warned == (chosen != before)
 }

@@ -1,7 +1,9 @@
 // Steps that the page's tests share.
 import json
 import test_tabs { BrowserTab, css, open_tab, wait }
+import ./cast { Helper }
 import ./generate { TurnipSize, make_family }
+import ./names { capitalized }
 import ./samples { gathering, small_family }
 import ./tale { Tale }
 import ./voice { Voice }
@@ -80,6 +82,9 @@ pub fn begin_without(
   tab.click("Begin")
   tab
 }
+
+// What to choose under "Stays at home".
+pub fn option_for(absent: Helper?) -> Text { capitalized(absent?.title else "nobody") }
 
 pub fn teller(tab: BrowserTab) -> Text { tab.texts(css(".teller")).join("") }
 
