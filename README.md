@@ -50,7 +50,8 @@ It's written in Stet, whose pages are experimental. It has only been tried in Ch
 
 ### When someone stays at home
 
-- The list starts as it is in the current tale, and only Begin acts on it. A first visit, a save from before this choice and the tale that replaces a damaged save have nobody at home.
+- The list starts as it is in the current tale, and only Begin acts on it. While it differs from the current tale, the form says so, and "Only change the names" can't be pressed.
+- A first visit, a save from before this choice and the tale that replaces a damaged save have nobody at home.
 - Whoever stays at home is in no word or picture of the tale, its hints or its book. Only the form names them. Where the how-to-play has their picture, it shows someone else.
 - A number and size bring the same family, less that helper. If they weren't in it, the puzzle is unchanged. The form's "7 to ask" still counts the whole family.
 - The others come out in the same order, three and then two at a time. So one of them may now speak of someone who only comes out at the next pull.

@@ -15,6 +15,7 @@ pub view NewTale(on.close) {
   var number = FamilyNumber.of(Random.below(last_family_number) + 1)
 
   live chosen = Names.typed(@parent, @child)
+  live changes_who_stays = @at_home != game.tale.family.at_home
 
   action begin() {
     skip if running
@@ -101,10 +102,13 @@ pub view NewTale(on.close) {
         </small>
       </div>
       <footer>
+        if @changes_who_stays {
+          <p role="alert">"Press Begin to change who stays at home."</p>
+        }
         <button type="button" class="ghost" on.click={on.close()}>"Cancel"</button>
         <button
           type="button"
-          disabled={@chosen is none or @chosen == game.names}
+          disabled={@chosen is none or @chosen == game.names or @changes_who_stays}
           on.click={rename()}
         >
           "Only change the names"

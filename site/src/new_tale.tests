@@ -260,7 +260,6 @@ test "the list starts as it is in the current tale, and only Begin acts on it" {
   tab.reload()
   tab.click("New tale")
   expect tab.value("Stays at home") == chosen
-  tab.type("Stays at home", "Nobody")
   tab.type("The child", "Ada")
   tab.click("Only change the names")
   expect tab.texts(css(".gauge")) == [gauge]
@@ -326,12 +325,10 @@ test "the donkey stays at home through a change of names, and through Cancel or 
   expect tab.texts(css(".gauge")) == ["Strength 4 of 16"]
 }
 
-test "only Cancel closes the form on a choice of who stays at home that the tale hasn't got" (
-  before: Helper?,
-  chosen: Helper?,
-  is_changed_elsewhere: Bool,
-) {
-  set_time_limit(2m)
+test "only Cancel closes the form on a choice of who stays at home that the tale hasn't got" {
+  // Two of these are in the family, and one isn't.
+  choices: List<Helper?> = [none, :granny, :donkey, :pig]
+  (before, chosen, is_changed_elsewhere) = (each(choices), each(choices), each(false, true))
   tab = begin_without(option_for(if is_changed_elsewhere { chosen } else { before }))
   tab.click("New tale")
   tab.type("The child", "Ada")

@@ -48,3 +48,9 @@ dialog.confirm {
 }
 
 .who-comes small { grid-column: 1 / -1; }
+
+.new-tale footer p {
+  flex-basis: 100%;
+  margin: 0;
+  color: var(--turnip);
+}
