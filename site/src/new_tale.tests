@@ -1,4 +1,4 @@
-import test_tabs { css, open_tab, role, wait }
+import test_tabs { BoundingBox, BrowserTab, css, open_blank_tab, open_tab, role, wait }
 import ./cast { Helper }
 import ./play {
   begin_with_everyone, begin_without, open_ready_to_win, open_small_tale, option_for, pull, recruit,
@@ -341,4 +341,40 @@ test "only Cancel closes the form on a choice of who stays at home that the tale
   tab.click("New tale")
   expect tab.value("Stays at home") == (chosen?.name else "") and tab.value("The child") == "Ada"
   expect is_warned == (chosen != before)
+}
+
+const buttons = ["Cancel", "Only change the names", "Begin"]
+
+fn open_form_on_a_phone(width: Int, height: Int) -> BrowserTab {
+  tab = open_blank_tab()
+  tab.add_touch_screen()
+  tab.resize(width, height)
+  tab.visit("/")
+  tab.click("New tale")
+  tab
+}
+
+// The form has to be unscrolled, or a step that scrolled it might have brought the box into view.
+fn expect_in_view(tab: BrowserTab, box: BoundingBox) {
+  form = tab.bounding_box(css(".new-tale"))
+  expect 0.0 <= form.y <= tab.bounding_box(css(".new-tale h2")).y
+  expect form.x <= box.x and box.x + box.width <= form.x + form.width
+  expect form.y <= box.y and box.y + box.height <= form.y + form.height
+}
+
+test "on a touch screen of 360 by 740, the three buttons are whole, with any of the messages" {
+  set_time_limit(2m)
+  tab = open_form_on_a_phone(360, 740)
+  for (field, text) in [
+    ("The child", "Pip"),
+    ("Stays at home", "Auntie Maud"),
+    ("The child", "W".repeat(21)),
+  ] {
+    tab.type(field, text)
+    wait(1s)
+    for button in buttons { expect_in_view(tab, tab.bounding_box(button)) }
+    expect not tab.overflows_horizontally(css("html, .new-tale"))
+  }
+
+  expect tab.texts(role(:alert)) == ["A name can have up to 20 characters.", press_begin]
 }
