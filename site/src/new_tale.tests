@@ -378,3 +378,26 @@ test "on a touch screen of 360 by 740, the three buttons are whole, with any of 
 
   expect tab.texts(role(:alert)) == ["A name can have up to 20 characters.", press_begin]
 }
+
+test "on any upright phone, every button and message is whole and uncovered, and fits a finger" {
+  set_time_limit(2m)
+  (width, height) = each((360, 740), (320, 568), (360, 640), (390, 664), (412, 915))
+  tab = open_form_on_a_phone(width, height)
+  for absent in ["Nobody", "Auntie Maud"] {
+    for name in ["Ada", "", "W".repeat(21)] {
+      tab.type("Stays at home", absent)
+      tab.type("The child", name)
+      tab.scroll_by(css(".readers"), 0.0, -1000.0)
+      wait(1s)
+      boxes = tab.bounding_boxes(css(".new-tale :is(button, [role=alert])"))
+      expect boxes.size == 3 + Int(absent != "Nobody") + Int(name != "Ada")
+      for i, box in boxes {
+        expect_in_view(tab, box)
+        expect not boxes[..i].any(other => other.overlaps(box))
+      }
+
+      expect tab.bounding_boxes(css(".new-tale button")).all(it => min(it.width, it.height) >= 44.0)
+      expect not tab.overflows_horizontally(css("html, .new-tale"))
+    }
+  }
+}
