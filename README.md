@@ -29,6 +29,7 @@ It's written in Stet, whose pages are experimental. It has only been tried in Ch
 - The book leaves out a pull that only repeats the one before. Supper includes those who didn't pull. Printing stops the reading.
 - At supper, the first guest who had a sorry passes the butter, and the first who sat out "missed the last pull". The others have lines of their own. The closing couplet takes four lines on a phone, and two where there's room.
 - If the tale has had a pull, in any tab, Begin asks before it replaces it. "Keep this tale" or Escape goes back to the form. A pull counts from when it's saved, which is as its refrain starts.
+- On an upright phone, the form's three buttons are always in view. All of it fits 360 by 740, messages included, and on a smaller screen the rest scrolls behind the buttons.
 - The book asks to be printed in portrait, and each page takes one sheet of Letter or A4. A line of seven or more is printed in smaller type.
 - In a window of 360 pixels or more, every name in a picture is in type of at least 10 pixels, and none touches another. Where they're crowded they take turns on two rows. A reader's name that needs more than two lines ends in an ellipsis, but only in a picture.
 - A reader's name can have up to 20 characters, not counting spaces at either end. A letter with its accents is one, and so is an emoji. A longer name is refused in the form, and is never cut. One that's already in a save is kept.

@@ -343,8 +343,6 @@ test "only Cancel closes the form on a choice of who stays at home that the tale
   expect is_warned == (chosen != before)
 }
 
-const buttons = ["Cancel", "Only change the names", "Begin"]
-
 fn open_form_on_a_phone(width: Int, height: Int) -> BrowserTab {
   tab = open_blank_tab()
   tab.add_touch_screen()
@@ -372,8 +370,12 @@ test "on a touch screen of 360 by 740, the three buttons are whole, with any of 
   ] {
     tab.type(field, text)
     wait(1s)
-    for button in buttons { expect_in_view(tab, tab.bounding_box(button)) }
+    for button in ["Cancel", "Only change the names", "Begin"] {
+      expect_in_view(tab, tab.bounding_box(button))
+    }
+
     expect not tab.overflows_horizontally(css("html, .new-tale"))
+    expect not tab.bounding_box(css(".who-comes")).overlaps(tab.bounding_box(css("form footer")))
   }
 
   expect tab.texts(role(:alert)) == ["A name can have up to 20 characters.", press_begin]

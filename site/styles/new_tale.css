@@ -54,3 +54,25 @@ dialog.confirm {
   margin: 0;
   color: var(--turnip);
 }
+
+/* A phone has room for all of the form and its messages, but only if they're set close. */
+@media (max-width: 480px) {
+  .new-tale {
+    max-height: calc(100% - 16px);
+    padding-block: 12px 0;
+    scroll-padding-bottom: 170px;
+  }
+
+  .new-tale > :not(form) { margin-block: 0 6px; }
+  .new-tale form { gap: 8px; }
+  .sizes label { padding-block: 4px; }
+  .sizes svg { zoom: 0.5; }
+
+  /* On a shorter screen, or in a wider font, the rest scrolls behind the buttons. */
+  .new-tale footer {
+    position: sticky;
+    bottom: 0;
+    padding-block: 8px 12px;
+    background: var(--page);
+  }
+}
