@@ -1,6 +1,6 @@
 import json
 import random { Rng }
-import test_tabs { BrowserTab, css, open_tab, wait }
+import test_tabs { BrowserTab, css, open_blank_tab, open_tab, wait }
 import ./line { Line }
 import ./play { Listener, open_all_ready_to_win, open_small_tale, pull, recruit, teller, win }
 import ./samples { deal, line_of, small_family, sorry }
@@ -350,4 +350,65 @@ test "a save that mentions whoever is at home is damaged" {
   tab = play.begin_without("The donkey")
   reload_edited(tab, list, list + extra)
   expect tab.is_visible(apology)
+}
+
+fn damage(tab: BrowserTab, how: Str) {
+  saved = tab.stored(:local, "turnip") else panic("nothing was saved")
+  tab.store(:local, "turnip", if how == "cut" { saved[..saved.size - 5] } else { how })
+  tab.reload()
+}
+
+// What the form's list starts at.
+fn listed_at_home(tab: BrowserTab) -> Text {
+  tab.click("New tale")
+  chosen = tab.value("Stays at home")
+  tab.click("Cancel")
+  chosen
+}
+
+// The page wrote this before it kept the choice apart from the tale.
+const old_save_without_granny = [
+  `{"number":11,"size":"big","names":{"parent":"Mama","child":"Pip"},`,
+  `"tale":{"family":{"helpers":["donkey","goat","grandpa","mouse"],"offers":[{"who":"grandpa",`,
+  `"favor":{"treat":"apple"}},{"who":"mouse","favor":{"treat":"cheese"}},{"who":"donkey",`,
+  `"favor":{"treat":"comb"}},{"who":"goat","favor":{"treat":"comb"}},{"who":"goat",`,
+  `"favor":{"treat":"apple"}},{"who":"grandpa","favor":{"treat":"comb"}}],`,
+  `"demands":[{"who":"donkey","condition":{"jealous_of":["goat","apple"]}},{"who":"goat",`,
+  `"condition":{"wont_hold":"donkey"}},{"who":"grandpa","condition":{"jealous_of":["goat",`,
+  `"comb"]}},{"who":"mouse","condition":{"next_to":"grandpa"}}],"weight":13,`,
+  `"winning_line":{"bargains":[{"who":"grandpa","favor":{"treat":"apple"}},{"who":"mouse",`,
+  `"favor":{"treat":"cheese"}},{"who":"donkey","favor":{"treat":"comb"}}],"hugs":[]},`,
+  `"needs_everyone":false,"at_home":"granny"},"asked":[],"line":{"bargains":[],"hugs":[]},`,
+  `"attempts":[{"bargains":[],"hugs":[]}]},"is_stand_in":false}`,
+].join("")
+
+fn open_without_granny(is_old_save: Bool) -> BrowserTab {
+  if not is_old_save {
+    return play.begin_without("Granny Dot", number: 11, size: "Big")
+  }
+
+  tab = open_blank_tab()
+  tab.store(:local, "turnip", old_save_without_granny)
+  tab.visit("/")
+  tab
+}
+
+test "Granny Dot stays at home when the save is damaged, until a tale begins with Nobody" {
+  is_old_save = each(false, true)
+  tab = open_without_granny(is_old_save)
+  if not is_old_save { pull(tab) }
+  damage(tab, each("cut", "oops"))
+  expect tab.is_visible(apology) and tab.texts(css(".gauge")) == ["Strength 4 of 18"]
+  expect tab.count(css("[data-who=granny]")) == 0 and listed_at_home(tab) == "granny"
+  pull(tab)
+  expect teller(tab).ends_with("The noise brought out Cousin Fig, the donkey and the goose.")
+
+  tab.click("New tale")
+  tab.type("Stays at home", "Nobody")
+  tab.click("Begin")
+  tab.click("Begin anyway")
+  damage(tab, "cut")
+  expect tab.texts(css(".gauge")) == ["Strength 4 of 21"]
+  pull(tab)
+  expect teller(tab).ends_with("The noise brought out Cousin Fig, the donkey and Granny Dot.")
 }
