@@ -1,8 +1,11 @@
 import json
 import random { Rng }
 import test_tabs { BrowserTab, css, open_blank_tab, open_tab, wait }
+import ./cast { Helper, Who }
 import ./line { Line }
-import ./play { Listener, open_all_ready_to_win, open_small_tale, pull, recruit, teller, win }
+import ./play {
+  Listener, open_all_ready_to_win, open_small_tale, option_for, pull, recruit, teller, win,
+}
 import ./samples { deal, line_of, small_family, sorry }
 import ./voice { Voice }
 
@@ -411,4 +414,63 @@ test "Granny Dot stays at home when the save is damaged, until a tale begins wit
   expect tab.texts(css(".gauge")) == ["Strength 4 of 21"]
   pull(tab)
   expect teller(tab).ends_with("The noise brought out Cousin Fig, the donkey and Granny Dot.")
+}
+
+fn expect_at_home(tab: BrowserTab, absent: Helper) {
+  expect tab.count(css("[data-who={absent.name}]")) == 0 and listed_at_home(tab) == absent.name
+}
+
+test "whoever is at home stays there through a lost or damaged save, a change of names and another" {
+  set_time_limit(2m)
+  absent = each(Who.all.filter_map(who => Helper.of(who)))
+  tab = play.begin_without(option_for(absent), number: 11, size: "Big", needs_everyone: true)
+  for (damaged, child) in [(none, "Ada"), (some(""), "Bo"), (some("null"), "Cy")] {
+    tab.store(:local, "turnip", damaged)
+    tab.reload()
+    expect_at_home(tab, absent)
+    play.rename(tab, "Papa", child)
+    expect saved_tale(tab).family == leaving_at_home(make_family(529, :enormous), absent)
+  }
+}
+
+// Much of this leaves a save that can still be read.
+test "whoever is at home stays there, whichever field of the save is lost, misspelled or changed" {
+  set_time_limit(3m)
+  tab = open_without_granny(each(false, true))
+  saved = tab.stored(:local, "turnip") else panic("nothing was saved")
+  pieces = saved.split(',').list()
+  for at, piece in pieces {
+    // The lists of offers, demands and bargains are long, and all alike.
+    if ["who", "favor", "condition"].any(key => piece.contains(key)) { continue }
+    brackets = piece[piece.find('}') else piece.size..]
+    (before, after) = (pieces[..at].join(","), pieces[at + 1..].map(it => ",{it}").join(""))
+    for damaged in Set.of([
+      before + brackets + after,
+      saved.replace(piece, piece.replace(`":`, `x":`)),
+      saved.replace(piece, piece.replace(`"granny"`, "null")),
+      saved.replace(piece, piece.replace(`"granny"`, `"cat"`)),
+    ]) {
+      damage(tab, damaged)
+      expect_at_home(tab, :granny)
+    }
+  }
+}
+
+test "a tab that missed the choice doesn't bring its own tale back over a damaged save" {
+  stale = open_tab("/")
+  if each(true, false) { pull(stale) }
+  elsewhere = open_tab("/", browser: "other")
+  elsewhere.click("New tale")
+  elsewhere.type("Stays at home", "Granny Dot")
+  elsewhere.click("Begin")
+  is_heard = each(true, false)
+  for key in elsewhere.stored_keys(:local) {
+    text = if key == "turnip" { "oops" } else { elsewhere.stored(:local, key) }
+    stale.store(:local, key, text, is_heard: is_heard)
+  }
+
+  if each(true, false) { pull(stale) } else { play.rename(stale, "Papa", "Ada") }
+  expect_at_home(stale, :granny)
+  stale.reload()
+  expect_at_home(stale, :granny)
 }
