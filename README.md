@@ -52,7 +52,8 @@ It's written in Stet, whose pages are experimental. It has only been tried in Ch
 ### When someone stays at home
 
 - The list starts as it is in the current tale, and only Begin acts on it. While it differs from the current tale, the form says so, and "Only change the names" can't be pressed.
-- A first visit, a save from before this choice and the tale that replaces a damaged save have nobody at home.
+- A first visit and a save from before this choice have nobody at home.
+- The choice is also saved apart from the tale, so whoever is at home stays there in the tale that replaces a damaged or missing save. That goes for an older save too, once it has been opened. **If the choice can't be read either, nobody is at home.**
 - Whoever stays at home is in no word or picture of the tale, its hints or its book. Only the form names them. Where the how-to-play has their picture, it shows someone else.
 - A number and size bring the same family, less that helper. If they weren't in it, the puzzle is unchanged. The form's "7 to ask" still counts the whole family.
 - The others come out in the same order, three and then two at a time. So one of them may now speak of someone who only comes out at the next pull.
@@ -88,7 +89,7 @@ The proofs are about the rules and the words, and not about the screen. **It's o
 
 **Staying at home**
 
-- Whoever stays at home never comes out, never pulls or says sorry, and is in nobody's favors or conditions. That no word or picture shows them is only tested.
+- Whoever stays at home never comes out, never pulls or says sorry, and is in nobody's favors or conditions. That no word or picture shows them, and that the choice outlasts a change of names or a damaged save, is only tested.
 - The others keep their order, and all their other favors and conditions.
 - An ordinary turnip is lighter by at least the strength of the one at home. If they weren't in the family, it weighs the same.
 
@@ -113,7 +114,7 @@ The proofs about Begin and about recitals rest on Stet's model of pages, which i
 
 ### Other limits
 
-**A saved tale is checked as it's loaded,** against the proved rules above about families, lines, shares, hugs, pulls and mentions of whoever is at home. If it breaks one or can't be read at all, it's set aside for a fresh tale, and the page says so until the next pull or new tale. If only its names clash, they go back to Mama and Pip, with no message, and the tale is kept. Nothing checks that a saved family is the one that its number gives, so one that's edited by hand can have an apology that counts while its giver sits out, or more hugs than the fewest.
+**A saved tale is checked as it's loaded,** against the proved rules above about families, lines, shares, hugs, pulls and mentions of whoever is at home. If it breaks one, has lost or changed the name of whoever is at home, or can't be read at all, it's set aside for a fresh tale of family 529, enormous, and the page says so until the next pull or new tale. If only its names clash, they go back to Mama and Pip, with no message, and the tale is kept. Nothing checks that a saved family is the one that its number gives, so one that's edited by hand can have an apology that counts while its giver sits out, or more hugs than the fewest.
 
 Only whole names are compared. So a reader may be called Pop, Tilly or "the turnip", and those words may then be heard elsewhere in the refrain too. A name that borrows a look-alike letter from another alphabet counts as a different name.
 

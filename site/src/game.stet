@@ -21,14 +21,20 @@ data Saved is Json {
   tale: Tale,
   // The page made this tale up, since it had no save that it could read.
   is_stand_in: Bool = false,
-}
+  // A second copy of who stays at home, since a family that had lost that name could still be read.
+  kept_home: Helper? = none,
+} where kept_home is none or kept_home == tale.family.at_home
+
+// This is saved apart from the tale, to outlast any damage to that.
+data Choice is Json { at_home: Helper? = none }
 
 const heave_time = 1500ms
 
 // A first visit meets this family, in which Granny won't hold a cousin's coat.
 const first_family = 529
 
-live store = storage.slot("turnip", stand_in(), on.outside_change: interrupt())
+live choice = storage.slot("turnip-at-home", Choice {}, on.outside_change: heed_choice())
+live store = storage.slot("turnip", stand_in(@choice.value.at_home), on.outside_change: interrupt())
 live is_first_visit = @store.found is none and not @store.is_unreadable
 
 // Something for the storyteller to say about the latest move, until the next one.
@@ -55,8 +61,34 @@ pub live was_tale_lost =
 
 pub live telling = @remark else narration.tell(@tale, @names, @size)
 
-fn stand_in() -> Saved {
-  Saved { ..fresh(first_family, :enormous, false, none, Names()), is_stand_in: true }
+// Both copies follow the saved tale, which an older page may have written without them.
+task copy_choice {
+  restart on @store.found
+
+  saved = @store.found else return
+  at_home = saved.tale.family.at_home
+  if saved.kept_home != at_home { change(it => it.kept_home = it.tale.family.at_home) }
+  if @choice.value.at_home != at_home or @choice.has_failed { @choice.set(Choice { at_home }) }
+}
+
+// An open tab keeps its tale when the save is damaged, but not if that's from before the choice.
+fn heed_choice() {
+  @store.read_again()
+  absent = @choice.value.at_home else return
+  if @store.is_unreadable and @tale.family.at_home != absent {
+    interrupt()
+    @store.set(stand_in(absent))
+  }
+}
+
+// A tab that was frozen may have missed a choice that was made in another.
+fn change(make_change: pure fn(edit Saved)) {
+  @choice.read_again()
+  @store.change(make_change)
+}
+
+fn stand_in(at_home: Helper?) -> Saved {
+  Saved { ..fresh(first_family, :enormous, false, at_home, Names()), is_stand_in: true }
 }
 
 fn fresh(
@@ -73,6 +105,7 @@ fn fresh(
     size: turnip,
     names: called,
     tale: Tale(if needs_everyone { with_everyone(family) } else { family }),
+    kept_home: at_home,
   }
 }
 
@@ -98,7 +131,7 @@ pub fn rename(called: Names) {
 
   // Once it's saved, a first visit's tale mustn't pass for one that replaced a damaged save.
   is_first = @is_first_visit
-  @store.change(it => {
+  change(it => {
     it.names = called
     if is_first { it.is_stand_in = false }
   })
@@ -137,7 +170,7 @@ pub fn show_hint() {
 
 pub fn ask(who: Who) {
   @remark = none
-  @store.change(it => it.tale.ask(who))
+  change(it => it.tale.ask(who))
 }
 
 pub fn strike(bargain: Bargain) {
@@ -145,33 +178,33 @@ pub fn strike(bargain: Bargain) {
   if @tale.line.bargains.has(bargain) and rivals.is_empty() { return }
   move_on()
   if not rivals.is_empty() { @remark = narration.walkout(rivals, bargain, @names) }
-  @store.change(it => it.tale.strike(bargain))
+  change(it => it.tale.strike(bargain))
 }
 
 pub fn share(bargain: Bargain) {
   if @tale.line.bargains.has(bargain) { return }
   move_on()
-  @store.change(it => it.tale.share(bargain))
+  change(it => it.tale.share(bargain))
 }
 
 pub fn hug(demand: Demand) {
   move_on()
-  @store.change(it => it.tale.hug(demand))
+  change(it => it.tale.hug(demand))
 }
 
 pub fn take_back(demand: Demand) {
   move_on()
-  @store.change(it => it.tale.take_back(demand))
+  change(it => it.tale.take_back(demand))
 }
 
 pub fn dismiss(who: Who) {
   move_on()
-  @store.change(it => it.tale.dismiss(who))
+  change(it => it.tale.dismiss(who))
 }
 
 pub fn move(who: Who, to: Int) {
   move_on()
-  @store.change(it => it.tale.move(who, to))
+  change(it => it.tale.move(who, to))
 }
 
 pub action pull() {
@@ -180,7 +213,7 @@ pub action pull() {
   move_on()
   await sleep(heave_time)
   @remark = none
-  @store.change(it => it.tale.pull())
+  change(it => it.tale.pull())
   recite()
   @is_telling_pull = true
 }

@@ -474,3 +474,38 @@ test "a tab that missed the choice doesn't bring its own tale back over a damage
   stale.reload()
   expect_at_home(stale, :granny)
 }
+
+test "a choice that can't be read is put right by the tale, and nobody is at home if neither can" {
+  tab = open_without_granny(false)
+  tab.store(:local, "turnip-at-home", each(none, some("oops"), some(`{"at_home":"child"}`)))
+  is_reopened = each(true, false)
+  if is_reopened { tab.reload() }
+  damage(tab, "cut")
+  expect tab.is_visible(apology) and listed_at_home(tab) == if is_reopened { "granny" } else { "" }
+}
+
+test "a choice that couldn't be saved at first is saved with the next move" {
+  tab = open_tab("/")
+  tab.set_storage_full(true)
+  tab.click("New tale")
+  tab.type("Stays at home", "Granny Dot")
+  tab.click("Begin")
+  tab.set_storage_full(false)
+  pull(tab)
+  damage(tab, "cut")
+  expect_at_home(tab, :granny)
+}
+
+test "the choice follows the latest tale, whichever tab or older page began it" {
+  tabs = [play.begin_without("The pig"), play.begin_without("The cat")]
+  (saved, chosen) = each(
+    (tabs[1].stored(:local, "turnip") else panic("nothing was saved"), "cat"),
+    (old_save_without_granny, "granny"),
+    (save_from_before_staying_home, ""),
+  )
+  tabs[0].store(:local, "turnip", saved)
+  tabs[0].reload()
+  expect not tabs[0].is_visible(apology)
+  damage(tabs[0], "cut")
+  expect tabs[0].is_visible(apology) and tabs.all(tab => listed_at_home(tab) == chosen)
+}
