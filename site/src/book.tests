@@ -1,5 +1,12 @@
 import test_tabs { css, wait }
-import ./play { open_all_ready_to_win, open_long_tale, open_small_tale, pull, teller, win }
+import ./generate { make_family }
+import ./play {
+  Listener, open_all_ready_to_win, open_long_tale, open_small_tale, open_tale, pull, teller, win,
+}
+import ./samples { deal }
+import ./tale { Tale }
+import ./voice { Voice }
+import ./winnable { follow_hints }
 
 with test_tabs
 
@@ -190,4 +197,47 @@ test "each page shows and tells the shares and hugs as they stood, and a hug alo
     expect tab.count(css(".open .half")) == if page >= 4 { 2 } else { 0 }
     expect tab.count(css(".open .hug")) == Int(page >= 6)
   }
+}
+
+test "the dog helped earlier if he was in a pull, and not if he was only in the line between pulls"
+    with Voice = Listener {} {
+  set_time_limit(2m)
+  (has_pulled, dog_line) = each(
+    (true, "The dog helped earlier, and licked every plate clean."),
+    (false, "The dog didn’t pull, but licked every plate clean."),
+  )
+  var tale = Tale(make_family(50, :gigantic))
+  for _ in 0..2 { tale.pull() }
+  for bargain in [deal(:dog, :honey), deal(:fig, :shell)] {
+    tale.ask(bargain.who)
+    tale.strike(bargain)
+  }
+
+  if not has_pulled { tale.dismiss(:dog) }
+  tale.pull()
+  tale.dismiss(:dog)
+  tale.dismiss(:fig)
+  follow_hints(edit tale)
+
+  tab = open_tale(tale, :gigantic)
+  tab.click("To supper!")
+  lines: List<Text> = [
+    "The cat had honey on everything.",
+    "Uncle Boris forgave the goat, and passed the butter.",
+    "Grandpa Ivo let everyone listen to the seashell.",
+    "The goat forgave Aunt Bertha, and poured the lemonade.",
+    "Aunt Bertha put up the umbrella, in case of splashes.",
+    "The mouse nibbled the cheese, and felt very strong indeed.",
+    "The donkey crunched the red apple, core and all.",
+    "Pip saved one seed for next year.",
+    "Mama ladled out seconds, and thirds.",
+    "Cousin Fig missed the last pull, but was welcome all the same.",
+    dog_line,
+  ]
+  expect tab.texts(css(".guests li")) == lines
+
+  tab.click("Voice")
+  tab.click("Read this page")
+  wait(1m)
+  for i, line in lines { expect Voice.say.calls[i].args.text == line }
 }

@@ -34,7 +34,7 @@ pub fn open_line_of_eleven(number: Int) -> BrowserTab {
   open_tale(tale, :gigantic)
 }
 
-fn open_tale(tale: Tale, size: TurnipSize) -> BrowserTab {
+pub fn open_tale(tale: Tale, size: TurnipSize) -> BrowserTab {
   tab = open_tab("/")
   saved = `{"number":1,"size":` + json.encode(size) + `,"names":{},"tale":` + json.encode(tale)
   tab.store(:local, "turnip", saved + "}")
