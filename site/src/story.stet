@@ -47,6 +47,15 @@ pub fn passages(leaf: Leaf, tale: Tale, names: Names, size: TurnipSize) -> List<
     }
   }
 
+  // A guest who sat out the last pull is said to have helped earlier just if a page shows them
+  // pulling, unless all that's said is that they missed that one.
+  claim every seat in seated {
+    deed = seat.deed(seated, names)
+    if not tale.line.has(seat.who) and not deed.starts_with("missed the last pull") {
+      deed.starts_with("helped earlier") == tale.attempts.any(line => line.has(seat.who))
+    }
+  }
+
   match leaf {
     :cover => [opening(tale.family, names, size)]
     :attempt(i) => {

@@ -1,7 +1,10 @@
 import random
 import ./conditions { Demand }
 import ./generate { FamilyNumber, TurnipSize, make_family }
-import ./samples { line_of, line_with_sharers, small_family }
+import ./samples { fiddle, line_of, line_with_sharers, small_family }
+import ./story
+import ./tale { Tale }
+import ./winnable { follow_hints }
 
 test "one guest passes the butter, one missed the last pull, and no two have the same line" (
   number: FamilyNumber,
@@ -31,4 +34,31 @@ test "sharers name each other, and only a guest who was hugged has a hug in thei
     "crunched the red apple, core and all.",
     "shared the sticky bun with the cow.",
   ]
+}
+
+test "supper agrees with the book's other pages about who pulled" (
+  number: FamilyNumber,
+  size: TurnipSize,
+  seed: u32,
+) {
+  var tale = Tale(make_family(number, size)), rng = random.new(seed)
+  for _ in 0..6 {
+    tale.pull()
+    for who in tale.present() { tale.ask(who) }
+    for _ in 0..12 { fiddle(edit tale, edit rng) }
+  }
+
+  follow_hints(edit tale)
+  pages = story.leaves(tale).map(leaf => story.passages(leaf, tale, Names(), size))
+  (pulls, supper) = (pages[1..pages.size - 1].map(it => it.join(" ")), pages[pages.size - 1])
+  var is_first_to_sit_out = true
+  for who in tale.family.helpers {
+    said = supper.first_where(it => it.starts_with(Names().heading(who))) else panic("no seat")
+    has_sat_out = not pulls[pulls.size - 1].contains(who.title)
+    is_shown_pulling = pulls.any(it => it.contains(who.title))
+    expect said.contains("missed the last pull") == (has_sat_out and is_first_to_sit_out)
+    expect said.contains("helped earlier")
+      == (has_sat_out and is_shown_pulling and not is_first_to_sit_out)
+    if has_sat_out { is_first_to_sit_out = false }
+  }
 }
