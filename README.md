@@ -27,7 +27,7 @@ It's written in Stet, whose pages are experimental. It has only been tried in Ch
 - The refrain runs from the tail to the turnip. It tells a grudge by what it's about ("a jammy coat"), so that nobody is named twice. Two grudges about the same treat are told as one.
 - After a pull, the picture shows the line heaving until the closing couplet, and then the result. Only the picture waits, since the grown-up reads ahead. Skip, a reload, a change of names or "Recite it" ends that refrain, and shows the result at once, as another tab does.
 - The book leaves out a pull that only repeats the one before. Supper includes those who didn't pull. Printing stops the reading.
-- At supper, the first guest who had a sorry passes the butter, and the first who sat out "missed the last pull". The others have lines of their own. The closing couplet takes four lines on a phone, and two where there's room.
+- At supper, the first guest who had a sorry passes the butter, and the first who sat out "missed the last pull". Anyone else who sat out "helped earlier" if they were in a pull, even one that tumbled, but not if they were only in the line between pulls. No two guests have the same line. The closing couplet takes four lines on a phone, and two where there's room.
 - If the tale has had a pull, in any tab, Begin asks before it replaces it. "Keep this tale" or Escape goes back to the form. A pull counts from when it's saved, which is as its refrain starts.
 - On an upright phone, the form's three buttons are always in view. All of it fits 360 by 740, messages included, and on a smaller screen the rest scrolls behind the buttons.
 - The book asks to be printed in portrait, and each page takes one sheet of Letter or A4. A line of seven or more is printed in smaller type.
@@ -101,7 +101,8 @@ It isn't proved that this turnip is no lighter than it has to be, or that the ch
 - A treat's name, its two rhymes and its line for supper each mention that treat and no other.
 - The book has a cover, each pull that isn't a repeat, in order, and supper. What's read for a pull is the refrain of the line as it stood then, and its caption.
 - A recital is always begun with a whole refrain or a whole page. That it's the current line or the open page is only tested.
-- Supper has exactly one seat for everyone in the family, with the favor, the sharer and any hug that they had in the line. That each guest gets the right sentence, and no two the same one, is only tested.
+- Supper has exactly one seat for everyone in the family, with the favor, the sharer and any hug that they had in the line.
+- The line of a guest who sat out either begins "missed the last pull", or begins "helped earlier" just when they were in one of the book's pulls. That only the first of them gets the former, that the rest of each guest's sentence is right, and that no two are the same, is only tested.
 
 The phrases themselves aren't proved. Tests check that each condition, grudge, sorry, couplet, caption and hint says the right thing, that the verses rhyme, and that no rhyme or grudge has one of the cast's names in it. The story's other words are mostly unchecked.
 

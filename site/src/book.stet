@@ -14,7 +14,7 @@ import ./supper { seats }
 import ./verses { Verses }
 
 live leaves = story.leaves(game.tale)
-live guests = seats(game.tale.family, game.tale.line)
+live guests = seats(game.tale.family, game.tale.line, game.tale.attempts)
 
 pub view Book() {
   // It falls open at the supper, which is the one page that the player hasn't lived through.

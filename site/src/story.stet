@@ -40,19 +40,10 @@ pub fn passages(leaf: Leaf, tale: Tale, names: Names, size: TurnipSize) -> List<
   }
 
   // Supper's has a sentence for each seat in turn, with that guest's name and deed.
-  spec seated = seats(tale.family, tale.line)
+  spec seated = seats(tale.family, tale.line, tale.attempts)
   claim if leaf == :supper {
     result.size == seated.size + 1 and every i, seat in seated {
       result[i] == "{names.heading(seat.who)} {seat.deed(seated, names)}"
-    }
-  }
-
-  // A guest who sat out the last pull is said to have helped earlier just if a page shows them
-  // pulling, unless all that's said is that they missed that one.
-  claim every seat in seated {
-    deed = seat.deed(seated, names)
-    if not tale.line.has(seat.who) and not deed.starts_with("missed the last pull") {
-      deed.starts_with("helped earlier") == tale.attempts.any(line => line.has(seat.who))
     }
   }
 
@@ -64,9 +55,21 @@ pub fn passages(leaf: Leaf, tale: Tale, names: Names, size: TurnipSize) -> List<
         + [aftermath(tale.family, line, names)]
     }
     :supper => {
-      guests = seats(tale.family, tale.line)
+      guests = seats(tale.family, tale.line, tale.attempts)
       guests.map(seat => "{names.heading(seat.who)} {seat.deed(guests, names)}")
         + [closing.join(" ")]
+    }
+  }
+}
+
+// A guest who sat out the last pull is said to have helped earlier just if a page shows them
+// pulling, unless all that's said is that they missed that one.
+pub proof fn supper_agrees_with_the_pulls(tale: Tale, names: Names) {
+  spec seated = seats(tale.family, tale.line, tale.attempts)
+  claim every seat in seated {
+    deed = seat.deed(seated, names)
+    if not tale.line.has(seat.who) and not deed.starts_with("missed the last pull") {
+      deed.starts_with("helped earlier") == tale.attempts.any(line => line.has(seat.who))
     }
   }
 }

@@ -6,10 +6,10 @@ import ./line { Line }
 import ./names { Names }
 import ./words { tells_of, treat_name }
 
-pub data Seat { key who: Who, favor: Favor?, sharer: Who?, is_hugged: Bool }
+pub data Seat { key who: Who, favor: Favor?, sharer: Who?, is_hugged: Bool, has_pulled: Bool }
 
 // The line sits down in the order that it pulled, and the rest of the family squeezes in after.
-pub fn seats(family: Family, line: Line) -> List<Seat> {
+pub fn seats(family: Family, line: Line, pulls: [Line]) -> List<Seat> {
   claim every who: Who {
     result.any(seat => seat.who == who) == (line.everyone().has(who) or family.helpers.has(who))
   }
@@ -22,6 +22,8 @@ pub fn seats(family: Family, line: Line) -> List<Seat> {
   claim every seat in result {
     seat.sharer == line.sharer_with(seat.who) and seat.is_hugged == line.is_hugged(seat.who)
   }
+
+  claim every seat in result { seat.has_pulled == pulls.any(it => it.has(seat.who)) }
 
   var guests = line.everyone().reversed()
   for at, who in family.helpers {
@@ -41,11 +43,17 @@ pub fn seats(family: Family, line: Line) -> List<Seat> {
     favor: line.favor_of(who),
     sharer: line.sharer_with(who),
     is_hugged: line.is_hugged(who),
+    has_pulled: pulls.any(it => it.has(who)),
   })
 }
 
 // The rest of a guest's line, which begins with their name.
 pub fn Seat.deed(self, guests: [Seat], names: Names) -> Text {
+  claim if @who.is_helper() and @favor is none and not @is_hugged {
+    result.starts_with("missed the last pull")
+      or result.starts_with("helped earlier") == @has_pulled
+  }
+
   first_to_forgive = guests.first_where(it => it.favor is some(:apology(_)))?.who
   first_to_sit_out = guests.first_where(it => it.favor is none and it.who.is_helper())?.who
 
@@ -57,30 +65,45 @@ pub fn Seat.deed(self, guests: [Seat], names: Names) -> Text {
       "forgave {names.of(from)}, and passed the butter."
     some(:apology(from)) => "forgave {names.of(from)}, and poured the lemonade."
     none if @who == first_to_sit_out => "missed the last pull, but was welcome all the same."
-    none => without_a_favor(@who)
+    none => without_a_favor(@who, @has_pulled)
   }
 
   if @is_hugged { "{sentence} But a hug was best of all." } else { sentence }
 }
 
-table without_a_favor(who: Who) -> Str {
-  :parent  => "ladled out seconds, and thirds."
-  :child   => "saved one seed for next year."
-  :granny  => "sat this one out, but had baked the bread."
-  :grandpa => "dozed through the pulling, but woke up for the soup."
-  :aunt    => "sat this one out, but carried the table in one hand."
-  :uncle   => "only watched, and said that he’d once caught a bigger one."
-  :fig     => "kept out of the line, but not out of the jam."
-  :tilly   => "sat this one out, but painted all the place cards."
-  :maud    => "didn’t pull, but sang for her supper."
-  :cow     => "stayed in the meadow, but brought the milk."
-  :donkey  => "wouldn’t budge for the turnip, but trotted to the table."
-  :pig     => "stayed in the mud until the soup was ready."
-  :goat    => "sat this one out, and ate a napkin."
-  :dog     => "didn’t pull, but licked every plate clean."
-  :cat     => "only watched, and took the softest chair."
-  :goose   => "kept out of the line, but honked everyone in to supper."
-  :mouse   => "sat this one out, but tidied up the crumbs."
+table without_a_favor(who: Who, has_pulled: Bool) -> Str {
+  :parent  | _     => "ladled out seconds, and thirds."
+  :child   | _     => "saved one seed for next year."
+  :granny  | false => "sat this one out, but had baked the bread."
+  :granny  | true  => "helped earlier, and then baked the bread."
+  :grandpa | false => "dozed through the pulling, but woke up for the soup."
+  :grandpa | true  => "helped earlier, and then dozed until the soup came."
+  :aunt    | false => "sat this one out, but carried the table in one hand."
+  :aunt    | true  => "helped earlier, and carried the table in one hand."
+  :uncle   | false => "only watched, and said that he’d once caught a bigger one."
+  :uncle   | true  => "helped earlier, and said that he’d loosened it."
+  :fig     | false => "kept out of the line, but not out of the jam."
+  :fig     | true  => "helped earlier, and then got into the jam."
+  :tilly   | false => "sat this one out, but painted all the place cards."
+  :tilly   | true  => "helped earlier, and then painted all the place cards."
+  :maud    | false => "didn’t pull, but sang for her supper."
+  :maud    | true  => "helped earlier, and sang for her supper too."
+  :cow     | false => "stayed in the meadow, but brought the milk."
+  :cow     | true  => "helped earlier, and then brought the milk."
+  :donkey  | false => "wouldn’t budge for the turnip, but trotted to the table."
+  :donkey  | true  => "helped earlier, and was first to trot to the table."
+  :pig     | false => "stayed in the mud until the soup was ready."
+  :pig     | true  => "helped earlier, and then cooled off in the mud."
+  :goat    | false => "sat this one out, and ate a napkin."
+  :goat    | true  => "helped earlier, and then ate a napkin."
+  :dog     | false => "didn’t pull, but licked every plate clean."
+  :dog     | true  => "helped earlier, and licked every plate clean."
+  :cat     | false => "only watched, and took the softest chair."
+  :cat     | true  => "helped earlier, and then took the softest chair."
+  :goose   | false => "kept out of the line, but honked everyone in to supper."
+  :goose   | true  => "helped earlier, and honked everyone in to supper."
+  :mouse   | false => "sat this one out, but tidied up the crumbs."
+  :mouse   | true  => "helped earlier, and then tidied up the crumbs."
 }
 
 table enjoyment(treat: Treat) -> Str {

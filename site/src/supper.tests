@@ -14,7 +14,8 @@ test "one guest passes the butter, one missed the last pull, and no two have the
   family = make_family(number, size)
   var rng = random.new(seed)
   line = line_of(rng.sample(family.offers, rng.below(family.offers.size)))
-  guests = seats(family, line)
+  earlier = line_of(rng.sample(family.offers, rng.below(family.offers.size)))
+  guests = seats(family, line, [earlier, line])
   deeds = guests.map(seat => seat.deed(guests, Names()))
   expect deeds.count(it => it.contains("butter"))
     == Int(line.bargains.any(it => it.favor is :apology(_)))
@@ -27,7 +28,7 @@ test "sharers name each other, and only a guest who was hugged has a hug in thei
   var line = line_with_sharers()
   line.hug(Demand { who: :cow, condition: :next_to(:fig) })
   line.hug(Demand { who: :fig, condition: :jealous_of(:granny, :crown) })
-  guests = seats(small_family(), line)
+  guests = seats(small_family(), line, [line])
   expect guests[..4].map(seat => seat.deed(guests, Names())) == [
     "shared the sticky bun with Granny Dot. But a hug was best of all.",
     "flew the kite without leaving the table. But a hug was best of all.",
