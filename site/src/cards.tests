@@ -1,4 +1,4 @@
-import test_tabs { BrowserTab, css, open_tab }
+import test_tabs { BrowserTab, css, open_blank_tab, open_tab, wait }
 import ./play {
   begin_with_everyone, fig_and_wish, open_all_ready_to_win, open_ready_to_win, open_small_tale,
   open_without_the_goose, pull, recruit, teller,
@@ -223,4 +223,66 @@ test "a double click makes one share or one hug" {
   expect tab.has_text(css(".verses li", showing: "the goose"), "went halves on the sticky bun")
   tab.double_click("Hug {fig_and_wish}")
   expect tab.texts(css(".hugs-left")) == ["Hugs left: 0"]
+}
+
+// A finger on a phone, or else a mouse. It aims at places on the screen, whatever is there by then.
+data Hand { tab: BrowserTab, is_finger: Bool }
+
+fn Hand.find(self, label: Str) -> (F64, F64) {
+  @tab.hover(label)
+  box = @tab.bounding_box(label)
+  (box.x + box.width / 2.0, box.y + box.height / 2.0)
+}
+
+fn Hand.tap(self, spot: (F64, F64), held_for: Duration = 0s) {
+  page = @tab.bounding_box(css("html"))
+  (x, y) = (spot.0 - page.x, spot.1 - page.y)
+  if @is_finger {
+    @tab.finger_down(css("html"), x, y)
+    wait(held_for)
+    @tab.finger_up()
+  } else {
+    @tab.point_at(css("html"), x, y)
+    @tab.pointer_down()
+    wait(held_for)
+    @tab.pointer_up()
+  }
+}
+
+// Granny Dot has the bun, and Cousin Tilly would share it.
+fn open_to_share(is_finger: Bool) -> Hand {
+  elsewhere = begin_with_everyone(529, "Enormous")
+  for _ in 0..3 { pull(elsewhere) }
+  recruit(elsewhere, "Granny Dot", "the sticky bun")
+  elsewhere.click("Ask Cousin Tilly")
+  tab = open_blank_tab(browser: "hand")
+  if is_finger {
+    tab.add_touch_screen()
+    tab.resize(360, 740)
+  }
+
+  tab.store(:local, "turnip", elsewhere.stored(:local, "turnip"))
+  tab.visit("/")
+  wait(1s)
+  Hand { tab, is_finger }
+}
+
+const tilly_shares = "Let Cousin Tilly share the sticky bun"
+const granny_and_grudge = "Granny Dot, who says, ‘I won’t hold Cousin Fig. Ugh, a jammy coat!’"
+
+test "a slow double tap makes one share or one hug, and a later tap takes the hug back" {
+  set_time_limit(2m)
+  hand = open_to_share(each(true, false))
+  for label in [tilly_shares, "Hug {granny_and_grudge}"] {
+    spot = hand.find(label)
+    hand.tap(spot)
+    wait(700ms)
+    hand.tap(spot)
+    wait(2s)
+    expect hand.tab.texts(css(".helper:has(.sharing) h3")) == ["Granny Dot", "Cousin Tilly"]
+  }
+
+  expect hand.tab.texts(css(".hugs-left")) == ["Hugs left: 0"]
+  hand.tap(hand.find("Take back the hug from {granny_and_grudge}"))
+  expect hand.tab.texts(css(".hugs-left")) == ["Hugs left: 1"]
 }
