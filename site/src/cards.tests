@@ -286,3 +286,56 @@ test "a slow double tap makes one share or one hug, and a later tap takes the hu
   hand.tap(hand.find("Take back the hug from {granny_and_grudge}"))
   expect hand.tab.texts(css(".hugs-left")) == ["Hugs left: 1"]
 }
+
+test "whatever a share or a hug moves under the hand, more taps there change nothing for a second" {
+  set_time_limit(3m)
+  hand = open_to_share(each(true, false))
+  tab = hand.tab
+  recruit(tab, "Cousin Fig", "the kite")
+  for name in ["the donkey", "the goose", "Uncle Boris"] { tab.click("Ask {name}") }
+  start = tab.stored(:local, "turnip")
+  tiles = tab.screen()
+    .split('[')
+    .list()[1..]
+    .map(rest => Text(rest.cut(']').0))
+    .filter(
+      it => (it.starts_with("Hug ") or it.contains(" share ")) and not it.ends_with("disabled")
+    )
+  expect tiles.size == 7
+  for label in tiles {
+    tab.store(:local, "turnip", start)
+    wait(2s)
+    (x, y) = hand.find(label)
+    hand.tap((x, y))
+    once = tab.stored(:local, "turnip")
+    expect once != start
+
+    // A child's aim wanders, and the last press is still held when the second is up.
+    for (pause, (right, down), held_for) in [
+      (100ms, (0.0, 0.0), 0ms),
+      (500ms, (-12.0, 9.0), 0ms),
+      (150ms, (8.0, -18.0), 0ms),
+      (150ms, (0.0, 0.0), 250ms),
+    ] {
+      wait(pause)
+      hand.tap((x + right, y + down), held_for: held_for)
+      expect tab.stored(:local, "turnip") == once
+    }
+  }
+}
+
+test "just after a share or a hug, a tap elsewhere and a key still act at once" {
+  set_time_limit(2m)
+  hand = open_to_share(each(true, false))
+  hand.tap(hand.find(tilly_shares))
+  hand.tap(hand.find("Give Cousin Tilly the sticky bun"))
+  expect hand.tab.texts(css(".tag")) == ["Cousin Tilly", "Pip", "Mama"]
+
+  hand.tap(hand.find("Give Granny Dot the honey pot"))
+  wait(2s)
+  hand.tap(hand.find("Hug {granny_and_grudge}"))
+  for hugs_left in [1, 0, 1] {
+    hand.tab.press("enter")
+    expect hand.tab.texts(css(".hugs-left")) == ["Hugs left: {hugs_left}"]
+  }
+}
