@@ -46,7 +46,7 @@ It's written in Stet, whose pages are experimental. It has only been tried in Ch
 - Giving or taking back a hug is a change to the line, but the order in which hugs were given makes no difference.
 - A sharer "went halves" in the refrain, and a hugged grudge lasts "until a hug". Two grudges that are told as one only get that if both are hugged. Supper tells of shares and hugs too.
 - In the pictures, each sharer flies half of the treat on a string, and the halves meet when they stand side by side. Whoever is hugged wears a heart in the child's yellow sleeves. The cards have the same signs.
-- The second half of a double click on Share or Hug is ignored.
+- For one second after a tap or click on Share or Hug, another that begins on the same spot is ignored, whatever is there by then. The spot is where the button was, and the 20 pixels round the tap, and it moves with the page if that's scrolled. Other taps and the keys act at once. On Take back, only the second half of a quick double click is ignored.
 - If everyone is in the line, and the hugs that are left would win it as it stands, the hints give those hugs. Otherwise they put the line in order first, and then see to the hugs. They only take one back when there's none left to give, and they may spend the one hug where another line would need none.
 
 ### When someone stays at home
@@ -130,7 +130,7 @@ It's in site/src, and its styles are in site/styles. The scripts in test/ check 
 | Rules | cast, favors, line, conditions, family, generate, everyone, home, tale, hints, supper, repeats |
 | The proof that the hints win | winnable |
 | Words | names, words, speech, refrain, narration, story |
-| State | game, recital, voice |
+| State | game, recital, voice, taps |
 | Views | app, field, scene, cards, verses, book, new_tale, and the drawings in art/ |
 
 It uses Stet's look, sortable, dialog, tooltips and icons. It leaves out toasts, since the storyteller's line gives the news, and the message about a damaged save has to stay; undo, since every change to the line can be made the other way; tabs, since a book's pages are turned in order and are all printed; and combobox, since "Stays at home" has just sixteen fixed choices, which a plain select shows without a phone's keyboard.

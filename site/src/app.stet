@@ -10,6 +10,7 @@ import ./new_tale { NewTale }
 import ./recital
 import ./refrain
 import ./story
+import ./taps
 import ./verses { Verses }
 import ./voice { BrowserVoice, Voice }
 
@@ -34,7 +35,7 @@ const config = site.Config { base: "./" }
 view Page() {
   var is_choosing = false
 
-  <div class="light sheet">
+  <div class="light sheet" on.mount={taps.ignore_repeats()}>
     <header class="masthead">
       <h1>"Everyone Pull the " <em>"Turnip"</em></h1>
       <VoiceButton/>

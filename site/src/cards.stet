@@ -8,6 +8,7 @@ import ./favors { Bargain }
 import ./game
 import ./names { capitalized }
 import ./speech { favor_name, pastime, stated, stated_sharing }
+import ./taps
 
 pub view Cards() {
   live present = game.tale.present()
@@ -175,8 +176,13 @@ view HugButton(demand: Demand, is_hugged: Bool) {
     aria-label={if is_hugged { "Take back the hug from {@whom}" } else { "Hug {@whom}" }}
     disabled={not is_hugged and not game.tale.can_hug(demand)}
     on.click={
-      if is_first_click(event.click_count) {
-        if is_hugged { game.take_back(demand) } else { game.hug(demand) }
+      // The second half of a double click on Take back would give the hug again.
+      if event.click_count > 1 { return }
+      if is_hugged {
+        game.take_back(demand)
+      } else {
+        taps.hold_spot(event)
+        game.hug(demand)
       }
     }
   >
@@ -220,7 +226,10 @@ view Offer(offer: Bargain) {
         aria-label="Let {game.names.of(offer.who)} share {@words}"
         aria-pressed={@is_taken_up}
         disabled={game.tale.is_won()}
-        on.click={if is_first_click(event.click_count) { game.share(offer) }}
+        on.click={
+          taps.hold_spot(event)
+          game.share(offer)
+        }
       >
         <HalvesIcon favor={offer.favor}/>
         "Share"
@@ -228,9 +237,6 @@ view Offer(offer: Bargain) {
     }
   </div>
 }
-
-// The second half of a double click would undo a hug, or land on another Share as the card grows.
-fn is_first_click(click_count: Int) -> Bool { click_count < 2 }
 
 view Moves(who: Who, place: Int) {
   live name = game.names.of(who)

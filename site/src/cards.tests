@@ -305,7 +305,7 @@ test "whatever a share or a hug moves under the hand, more taps there change not
   for label in tiles {
     tab.store(:local, "turnip", start)
     wait(2s)
-    (x, y) = hand.find(label)
+    (x, y) = hand.find(label.cut(':').0)
     hand.tap((x, y))
     once = tab.stored(:local, "turnip")
     expect once != start

@@ -1,5 +1,5 @@
 import random
-import test_tabs { BrowserTab, css, open_tab }
+import test_tabs { BrowserTab, css, open_tab, wait }
 import ./cast { Helper }
 import ./generate { FamilyNumber, TurnipSize, make_family }
 import ./home { leaving_at_home }
@@ -211,6 +211,9 @@ fn press_for(tab: BrowserTab, hint: Hint, tale: Tale) {
     :hug(demand) => tab.click("Hug {speaker(demand)}")
     :take_back(demand) => tab.click("Take back the hug from {speaker(demand)}")
   }
+
+  // The next button may be on the same spot.
+  if hint is :share(_) | :hug(_) { wait(1100ms) }
 }
 
 fn speaker(demand: Demand) -> Text {

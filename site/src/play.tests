@@ -130,9 +130,11 @@ pub fn open_all_ready_to_win() -> BrowserTab {
   pull(tab)
   tab.click("Ask the goose")
   tab.click("Let the goose share the sticky bun")
+  wait(2s)
   pull(tab)
   for _ in 0..4 { tab.click("Move the goose forward") }
   pull(tab)
   tab.click("Hug {fig_and_wish}")
+  wait(2s)
   tab
 }
