@@ -54,6 +54,7 @@ It's written in Stet, whose pages are experimental. It has only been tried in Ch
 - The list starts as it is in the current tale, and only Begin acts on it. While it differs from the current tale, the form says so, and "Only change the names" can't be pressed.
 - A first visit and a save from before this choice have nobody at home.
 - The choice is also saved apart from the tale, so whoever is at home stays there in the tale that replaces a damaged or missing save. That goes for an older save too, once it has been opened. **If the choice can't be read either, nobody is at home.**
+- A tab that's open when the save is damaged keeps its tale, unless it had missed a newer choice of someone to stay at home. Then it gets the fresh tale too.
 - Whoever stays at home is in no word or picture of the tale, its hints or its book. Only the form names them. Where the how-to-play has their picture, it shows someone else.
 - A number and size bring the same family, less that helper. If they weren't in it, the puzzle is unchanged. The form's "7 to ask" still counts the whole family.
 - The others come out in the same order, three and then two at a time. So one of them may now speak of someone who only comes out at the next pull.
@@ -102,7 +103,7 @@ It isn't proved that this turnip is no lighter than it has to be, or that the ch
 - The book has a cover, each pull that isn't a repeat, in order, and supper. What's read for a pull is the refrain of the line as it stood then, and its caption.
 - A recital is always begun with a whole refrain or a whole page. That it's the current line or the open page is only tested.
 - Supper has exactly one seat for everyone in the family, with the favor, the sharer and any hug that they had in the line.
-- The line of a guest who sat out either begins "missed the last pull", or begins "helped earlier" just when they were in one of the book's pulls. That only the first of them gets the former, that the rest of each guest's sentence is right, and that no two are the same, is only tested.
+- A guest who sat out is said to have "helped earlier" just when they were in one of the book's pulls, unless their line is "missed the last pull". That only the first of them gets that one, that the rest of each guest's sentence is right, and that no two are the same, is only tested.
 
 The phrases themselves aren't proved. Tests check that each condition, grudge, sorry, couplet, caption and hint says the right thing, that the verses rhyme, and that no rhyme or grudge has one of the cast's names in it. The story's other words are mostly unchecked.
 

@@ -1,5 +1,7 @@
 # Reviews
 
+Five of the ten points below have since been fixed: 1, 2 and 5 of the first review, and 1 and 2 of the second. The owner chose to leave the others as they are.
+
 ## 2027-01-08, at ffb6b44
 
 **No bug was found.**
