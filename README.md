@@ -122,6 +122,13 @@ Only whole names are compared. So a reader may be called Pop, Tilly or "the turn
 
 The tests listen to a fake voice, and nobody has yet heard the real one. A printout's words are tested, and its sheets are counted in a PDF from Chromium. That and the names in the pictures are only measured in the fonts of the machine that runs the tests.
 
+## Known limits
+
+- On a phone, Skip moves up and down while the refrain is read.
+- The keyboard's focus is dropped after Skip, Garden, or an arrow that takes a helper to either end.
+- "Only change the names" shuts the book.
+- A slow double tap on "Take back" gives the hug again.
+
 ## The code
 
 It's in site/src, and its styles are in site/styles. The scripts in test/ check what a page test can't see: sizes of type, movement, sheets of paper and the time to begin.
