@@ -1,3 +1,5 @@
+import crc
+import json
 import ./cast { Helper }
 import ./generate { TurnipSize, last_family_number, make_family }
 import ./home { leaving_at_home }
@@ -15,13 +17,22 @@ test "the turnip weighs what they can all pull, and the child has the fewest hug
   expect make_family(number, size).hugs() == 0
 }
 
-test "every family there is has a line in which everyone pulls" {
+// The hints lead to the line that's found, so a checksum of those lines holds the search to them.
+test "every family there is has a line in which everyone pulls, and it's always the same one" {
   set_time_limit(5m)
-  size = each(TurnipSize.all)
+  (size, expected) = each(
+    (TurnipSize.big, 2741793259),
+    (TurnipSize.enormous, 3321858658),
+    (TurnipSize.gigantic, 3990603325),
+  )
+  var sum: u32 = 0
   for number in 1..=last_family_number {
     family = with_everyone(make_family(number, size))
     expect family.weight == 4 + family.helpers.sum(who => Int(who.strength))
+    sum = crc.crc32(sum, json.encode(family.winning_line))
   }
+
+  expect sum == expected
 }
 
 // Tries every way of finishing this line as a player could, and hugs all that then needs it.

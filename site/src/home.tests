@@ -1,3 +1,5 @@
+import crc
+import json
 import test_tabs { BrowserTab, css, open_tab }
 import ./cast { Who }
 import ./everyone { with_everyone }
@@ -80,18 +82,29 @@ test "a plain search of every line agrees on the weight" {
   }
 }
 
+// The hints lead to the lines that are found, so a checksum of those holds the searches to them.
 test "whichever member of any family stays at home, both kinds of tale begin, and take some help" {
   set_time_limit(10m)
-  size = each(TurnipSize.all)
+  (size, expected) = each(
+    (TurnipSize.big, 3288707985),
+    (TurnipSize.enormous, 1936675126),
+    (TurnipSize.gigantic, 3844707219),
+  )
+  var sum: u32 = 0
   for number in 1..=last_family_number {
     whole = make_family(number, size)
     for absent in members(whole) {
       family = leaving_at_home(whole, absent)
       expect family.pull(Line()) == :stuck
-      expect with_everyone(family).weight
+      for_everyone = with_everyone(family)
+      expect for_everyone.weight
         == 4 + whole.helpers.sum(who => Int(who.strength)) - absent.strength
+      sum = crc.crc32(sum, json.encode([family.winning_line, for_everyone.winning_line]))
+      sum = crc.crc32(sum, "{family.weight}")
     }
   }
+
+  expect sum == expected
 }
 
 fn conditions_of(tab: BrowserTab, name: Str) -> List<Text> {
