@@ -1,7 +1,8 @@
 import test_tabs { css, wait }
 import ./generate { make_family }
 import ./play {
-  Listener, open_all_ready_to_win, open_long_tale, open_small_tale, open_tale, pull, teller, win,
+  Listener, open_all_ready_to_win, open_long_tale, open_ready_to_win, open_small_tale, open_tale,
+  pull, teller, win,
 }
 import ./samples { deal }
 import ./tale { Tale }
@@ -58,6 +59,22 @@ test "the book keeps each pull as it was then, and leaves out a repeat" {
   expect tab.attribute(css(".open .stage"), "data-phase") == "pulled_up"
   tab.click("Garden")
   expect tab.is_visible("To supper!")
+}
+
+test "a change of names shuts the book, which opens again at supper with the new name on its cover" {
+  tab = open_ready_to_win()
+  pull(tab)
+  for button in ["To supper!", "Read from the start", "Previous page"] { tab.click(button) }
+  expect tab.is_visible("Page 1 of 4")
+  tab.click("New tale")
+  expect tab.is_disabled("Only change the names")
+  tab.type("The child", "Ada")
+  tab.click("Only change the names")
+  expect tab.is_visible(css(".garden"))
+  tab.click("To supper!")
+  expect tab.is_visible("Page 4 of 4")
+  tab.click("Read from the start")
+  expect tab.texts(css(".open h2")) == ["Ada and the Enormous Turnip"]
 }
 
 test "turning a page stops the reading of the last one" {

@@ -339,3 +339,29 @@ test "just after a share or a hug, a tap elsewhere and a key still act at once" 
     expect hand.tab.texts(css(".hugs-left")) == ["Hugs left: {hugs_left}"]
   }
 }
+
+test "a quick double click on Take back doesn't give the hug again" {
+  set_time_limit(2m)
+  hand = open_to_share(false)
+  hand.tap(hand.find("Hug {granny_and_grudge}"))
+  wait(2s)
+  expect hand.tab.texts(css(".hugs-left")) == ["Hugs left: 0"]
+  hand.tab.double_click("Take back the hug from {granny_and_grudge}")
+  expect hand.tab.texts(css(".hugs-left")) == ["Hugs left: 1"]
+}
+
+test "the spot of a hug moves with the page when that's scrolled" {
+  set_time_limit(2m)
+  hand = open_to_share(true)
+  (x, y) = hand.find("Hug {granny_and_grudge}")
+  hand.tap((x, y))
+  hand.tab.scroll_by(css("html"), 0.0, 100.0)
+  wait(500ms)
+  take_back = hand.tab.bounding_box("Take back the hug from {granny_and_grudge}")
+  expect take_back.y < y - 100.0 < take_back.y + take_back.height
+  hand.tap((x, y - 100.0))
+  expect hand.tab.texts(css(".hugs-left")) == ["Hugs left: 0"]
+  wait(1s)
+  hand.tap((x, y - 100.0))
+  expect hand.tab.texts(css(".hugs-left")) == ["Hugs left: 1"]
+}

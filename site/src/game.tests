@@ -416,6 +416,17 @@ test "Granny Dot stays at home when the save is damaged, until a tale begins wit
   expect teller(tab).ends_with("The noise brought out Cousin Fig, the donkey and Granny Dot.")
 }
 
+test "a save that's missing gives way to an ordinary tale without Granny Dot, and no message" {
+  tab = play.begin_without("Granny Dot", number: 11, size: "Big", needs_everyone: true)
+  play.rename(tab, "Mama", "Ada")
+  pull(tab)
+  tab.store(:local, "turnip", none)
+  tab.reload()
+  expect not tab.is_visible(apology)
+    and tab.texts(css(".gauge, .hugs-left")) == ["Strength 4 of 18"]
+  expect tab.texts(css(".verses b")) == ["Pip", "Mama"]
+}
+
 fn expect_at_home(tab: BrowserTab, absent: Helper) {
   expect tab.count(css("[data-who={absent.name}]")) == 0 and listed_at_home(tab) == absent.name
 }

@@ -1,6 +1,7 @@
 import random
 import test_tabs { BrowserTab, css, open_tab, wait }
 import ./cast { Helper }
+import ./family { Family }
 import ./generate { FamilyNumber, TurnipSize, make_family }
 import ./home { leaving_at_home }
 import ./everyone { with_everyone }
@@ -242,6 +243,56 @@ test "the page has a button for each hint when everyone pulls, with both hugs sp
   }
 
   expect tab.is_visible("To supper!") and taken_back == 2
+}
+
+// Pulls once, and then does just what each hint says. The page has to be at the start of this
+// family.
+fn win_by_hints(tab: BrowserTab, family: Family) {
+  var tale = Tale(family)
+  pull(tab)
+  tale.pull()
+  while not tale.is_won() {
+    tab.click("Hint")
+    expect teller(tab) == next_hint(tale).text(tale, Names())
+    press_for(tab, next_hint(tale), tale)
+    follow_hint(edit tale)
+  }
+}
+
+test "the hints lead family 36 without the donkey to its strongest line" with test_tabs {
+  tab = begin_without("The donkey", number: 36, size: "Big")
+  expect tab.texts(css(".gauge")) == ["Strength 4 of 11"]
+  win_by_hints(tab, leaving_at_home(make_family(36, :big), :donkey))
+  expect tab.texts(css(".verses b")) == ["the dog", "Auntie Maud", "Pip", "Mama"]
+  expect tab.attribute(css("[data-who=dog] .prop"), "data-favor") == "apple"
+  expect tab.attribute(css("[data-who=maud] .prop"), "data-favor") == "honey"
+}
+
+test "the hints lead all of family 2144 to a line with two shares and four hugs" with test_tabs {
+  set_time_limit(2m)
+  tab = begin_with_everyone(2144, "Gigantic")
+  win_by_hints(tab, with_everyone(make_family(2144, :gigantic)))
+  expect tab.texts(css(".verses b")) == [
+    "the mouse", "Aunt Bertha", "the donkey", "the cat", "the goose", "Auntie Maud", "Grandpa Ivo",
+    "the pig", "Cousin Fig", "Pip", "Mama",
+  ]
+  expect tab.texts(css(".place:has(.half [data-favor=shell])")) == ["The cat", "The goose"]
+  expect tab.texts(css(".place:has(.half [data-favor=bun])")) == ["The pig", "Cousin Fig"]
+  expect tab.texts(css(".place:has(.hug)"))
+    == ["Aunt Bertha", "The goose", "Grandpa Ivo", "Cousin Fig"]
+}
+
+test "the hints lead all of family 60 but the mouse to a line with a share and two hugs"
+    with test_tabs {
+  set_time_limit(2m)
+  tab = begin_without("The mouse", number: 60, needs_everyone: true)
+  expect tab.texts(css(".gauge, .hugs-left")) == ["Strength 4 of 22", "Hugs left: 2"]
+  win_by_hints(tab, with_everyone(leaving_at_home(make_family(60, :enormous), :mouse)))
+  expect tab.texts(css(".verses b")) == [
+    "the pig", "the cat", "Auntie Maud", "Cousin Fig", "Uncle Boris", "Cousin Tilly", "Pip", "Mama",
+  ]
+  expect tab.texts(css(".place:has(.half [data-favor=comb])")) == ["Uncle Boris", "Cousin Tilly"]
+  expect tab.texts(css(".place:has(.hug)")) == ["Cousin Fig", "Cousin Tilly"]
 }
 
 fn expect_no_sign_of(tab: BrowserTab, absent: Who) {

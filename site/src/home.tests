@@ -174,6 +174,19 @@ test "with Granny Dot at home, Cousin Tilly has no sorry to ask for, and takes t
   expect tab.is_visible("To supper!")
 }
 
+test "with the cow at home, a sorry can come from someone who only comes out at the next pull"
+    with test_tabs {
+  tab = begin_without("The cow", number: 5801)
+  pull(tab)
+  recruit(tab, "Aunt Bertha", "a sorry from Auntie Maud")
+  expect not tab.texts(css(".helper h3")).has("Auntie Maud")
+  expect teller(tab)
+    == "Aunt Bertha grumbles, “A sorry for the opera at dawn only counts if Auntie Maud joins the line.”"
+  pull(tab)
+  expect teller(tab)
+    == "Aunt Bertha let go, and the line fell in a heap. The noise brought out Auntie Maud and Cousin Fig."
+}
+
 test "with the pig at home, who isn't in the family, the same seven say the same things"
     with test_tabs {
   tabs = [begin_without("The pig"), open_tab("/", browser: "other")]
