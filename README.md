@@ -138,7 +138,7 @@ It's in site/src, and its styles are in site/styles. The scripts in test/ check 
 | Rules | cast, favors, line, conditions, family, generate, everyone, home, tale, hints, supper, repeats |
 | The proof that the hints win | winnable |
 | Words | names, words, speech, refrain, narration, story |
-| State | game, recital, voice, taps |
+| State | game, save, recital, voice, taps |
 | Views | app, field, scene, cards, verses, book, new_tale, and the drawings in art/ |
 
 It uses Stet's look, sortable, dialog, tooltips and icons. It leaves out toasts, since the storyteller's line gives the news, and the message about a damaged save has to stay; undo, since every change to the line can be made the other way; tabs, since a book's pages are turned in order and are all printed; and combobox, since "Stays at home" has just sixteen fixed choices, which a plain select shows without a phone's keyboard.

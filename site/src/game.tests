@@ -2,11 +2,14 @@ import json
 import random { Rng }
 import test_tabs { BrowserTab, css, open_blank_tab, open_tab, wait }
 import ./cast { Helper, Who }
+import ./generate { make_family }
+import ./home { leaving_at_home }
 import ./line { Line }
 import ./play {
   Listener, open_all_ready_to_win, open_small_tale, option_for, pull, recruit, teller, win,
 }
 import ./samples { deal, line_of, small_family, sorry }
+import ./tale { Tale }
 import ./voice { Voice }
 
 with test_tabs
