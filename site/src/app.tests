@@ -1,6 +1,6 @@
 import test_tabs { css, open_tab, wait }
 import ./play {
-  begin_with_everyone, open_all_ready_to_win, open_small_tale, pull, recruit, rename, teller, win,
+  begin_tale, open_all_ready_to_win, open_small_tale, pull, recruit, rename, teller, win,
 }
 
 with test_tabs
@@ -112,7 +112,7 @@ test "a toddler can't break a tale with shares and hugs either" {
 
 test "on a phone, four hugs and the cards' extra buttons fit, beside the widest names" {
   set_time_limit(2m)
-  tab = begin_with_everyone(2144, "Gigantic")
+  tab = begin_tale(2144, :gigantic, needs_everyone: true)
   rename(tab, "🐻".repeat(20), "W".repeat(20))
   for _ in 0..2 { pull(tab) }
   recruit(tab, "the goose", "the seashell")

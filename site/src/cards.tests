@@ -1,6 +1,6 @@
 import test_tabs { BrowserTab, css, open_blank_tab, open_tab, wait }
 import ./play {
-  begin_with_everyone, fig_and_wish, open_all_ready_to_win, open_ready_to_win, open_small_tale,
+  begin_tale, fig_and_wish, open_all_ready_to_win, open_ready_to_win, open_small_tale,
   open_without_the_goose, pull, recruit, teller,
 }
 
@@ -174,7 +174,7 @@ test "with no hugs left none can be given, in this tab or another, until one is 
   set_time_limit(2m)
   mouse = "the mouse, who says, ‘I’ll only pull next to Grandpa Ivo.’"
   grandpa = "Grandpa Ivo, who says, ‘If the goat gets the best comb, I’m letting go.’"
-  tab = begin_with_everyone(11, "Big")
+  tab = begin_tale(11, :big, needs_everyone: true)
   for _ in 0..2 { pull(tab) }
   recruit(tab, "the donkey", "a sorry from Granny Dot")
   recruit(tab, "Granny Dot", "the best comb")
@@ -251,7 +251,7 @@ fn Hand.tap(self, spot: (F64, F64), held_for: Duration = 0s) {
 
 // Granny Dot has the bun, and Cousin Tilly would share it.
 fn open_to_share(is_finger: Bool) -> Hand {
-  elsewhere = begin_with_everyone(529, "Enormous")
+  elsewhere = begin_tale(529, :enormous, needs_everyone: true)
   for _ in 0..3 { pull(elsewhere) }
   recruit(elsewhere, "Granny Dot", "the sticky bun")
   elsewhere.click("Ask Cousin Tilly")

@@ -6,7 +6,7 @@ import ./generate { make_family }
 import ./home { leaving_at_home }
 import ./line { Line }
 import ./play {
-  Listener, open_all_ready_to_win, open_small_tale, option_for, pull, recruit, teller, win,
+  Listener, begin_tale, open_all_ready_to_win, open_small_tale, pull, recruit, teller, win,
 }
 import ./samples { deal, line_of, small_family, sorry }
 import ./tale { Tale }
@@ -353,7 +353,7 @@ test "a save that mentions whoever is at home is damaged" {
     (`"offers":[`, `{"who":"goose","favor":{"apology":"donkey"}},`),
     (`"demands":[`, `{"who":"goose","condition":{"apart_from":"donkey"}},`),
   )
-  tab = play.begin_without("The donkey")
+  tab = begin_tale(529, :enormous, at_home: :donkey)
   reload_edited(tab, list, list + extra)
   expect tab.is_visible(apology)
 }
@@ -389,9 +389,7 @@ const old_save_without_granny = [
 ].join("")
 
 fn open_without_granny(is_old_save: Bool) -> BrowserTab {
-  if not is_old_save {
-    return play.begin_without("Granny Dot", number: 11, size: "Big")
-  }
+  if not is_old_save { return begin_tale(11, :big, at_home: :granny) }
 
   tab = open_blank_tab()
   tab.store(:local, "turnip", old_save_without_granny)
@@ -420,7 +418,7 @@ test "Granny Dot stays at home when the save is damaged, until a tale begins wit
 }
 
 test "a save that's missing gives way to an ordinary tale without Granny Dot, and no message" {
-  tab = play.begin_without("Granny Dot", number: 11, size: "Big", needs_everyone: true)
+  tab = begin_tale(11, :big, needs_everyone: true, at_home: :granny)
   play.rename(tab, "Mama", "Ada")
   pull(tab)
   tab.store(:local, "turnip", none)
@@ -437,7 +435,7 @@ fn expect_at_home(tab: BrowserTab, absent: Helper) {
 test "whoever is at home stays there through a lost or damaged save, a change of names and another" {
   set_time_limit(2m)
   absent = each(Who.all.filter_map(who => Helper.of(who)))
-  tab = play.begin_without(option_for(absent), number: 11, size: "Big", needs_everyone: true)
+  tab = begin_tale(11, :big, needs_everyone: true, at_home: absent)
   for (damaged, child) in [(none, "Ada"), (some(""), "Bo"), (some("null"), "Cy")] {
     tab.store(:local, "turnip", damaged)
     tab.reload()
@@ -511,7 +509,7 @@ test "a choice that couldn't be saved at first is saved with the next move" {
 }
 
 test "the choice follows the latest tale, whichever tab or older page began it" {
-  tabs = [play.begin_without("The pig"), play.begin_without("The cat")]
+  tabs = [begin_tale(529, :enormous, at_home: :pig), begin_tale(529, :enormous, at_home: :cat)]
   (saved, chosen) = each(
     (tabs[1].stored(:local, "turnip") else panic("nothing was saved"), "cat"),
     (old_save_without_granny, "granny"),

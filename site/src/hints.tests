@@ -1,14 +1,12 @@
 import random
-import test_tabs { BrowserTab, css, open_tab, wait }
+import test_tabs { BrowserTab, css, wait }
 import ./cast { Helper }
 import ./family { Family }
 import ./generate { FamilyNumber, TurnipSize, make_family }
 import ./home { leaving_at_home }
 import ./everyone { with_everyone }
-import ./names { capitalized }
 import ./play {
-  begin_with_everyone, begin_without, fig_and_wish, open_small_tale, open_without_the_goose, pull,
-  recruit, teller,
+  begin_tale, fig_and_wish, open_small_tale, open_without_the_goose, pull, recruit, teller,
 }
 import ./refrain { recitation }
 import ./samples { deal, fiddle, gathering, small_family }
@@ -162,16 +160,8 @@ test "a hint says when to wait for more hands, to send one away and to pull" {
 test "the page has a button for each hint, and shows the proved refrain all the way to a win"
     with test_tabs {
   set_time_limit(2m)
-  (size, label) = each(
-    (TurnipSize.big, "Big"),
-    (TurnipSize.enormous, "Enormous"),
-    (TurnipSize.gigantic, "Gigantic"),
-  )
-  tab = open_tab("/")
-  tab.click("New tale")
-  tab.click(label)
-  tab.type("Family number", "77")
-  tab.click("Begin")
+  size = each(TurnipSize.all)
+  tab = begin_tale(77, size)
 
   // Start from a muddle, by taking up every offer, with the winning ones in the wrong order.
   var tale = Tale(make_family(77, size))
@@ -224,7 +214,7 @@ fn speaker(demand: Demand) -> Text {
 test "the page has a button for each hint when everyone pulls, with both hugs spent amiss"
     with test_tabs {
   set_time_limit(2m)
-  tab = begin_with_everyone(60, "Enormous")
+  tab = begin_tale(60, :enormous, needs_everyone: true)
   var tale = Tale(gathering(60, :enormous).family), taken_back = 0
   while not tale.is_won() {
     hint = next_hint(tale)
@@ -260,7 +250,7 @@ fn win_by_hints(tab: BrowserTab, family: Family) {
 }
 
 test "the hints lead family 36 without the donkey to its strongest line" with test_tabs {
-  tab = begin_without("The donkey", number: 36, size: "Big")
+  tab = begin_tale(36, :big, at_home: :donkey)
   expect tab.texts(css(".gauge")) == ["Strength 4 of 11"]
   win_by_hints(tab, leaving_at_home(make_family(36, :big), :donkey))
   expect tab.texts(css(".verses b")) == ["the dog", "Auntie Maud", "Pip", "Mama"]
@@ -270,7 +260,7 @@ test "the hints lead family 36 without the donkey to its strongest line" with te
 
 test "the hints lead all of family 2144 to a line with two shares and four hugs" with test_tabs {
   set_time_limit(2m)
-  tab = begin_with_everyone(2144, "Gigantic")
+  tab = begin_tale(2144, :gigantic, needs_everyone: true)
   win_by_hints(tab, with_everyone(make_family(2144, :gigantic)))
   expect tab.texts(css(".verses b")) == [
     "the mouse", "Aunt Bertha", "the donkey", "the cat", "the goose", "Auntie Maud", "Grandpa Ivo",
@@ -285,7 +275,7 @@ test "the hints lead all of family 2144 to a line with two shares and four hugs"
 test "the hints lead all of family 60 but the mouse to a line with a share and two hugs"
     with test_tabs {
   set_time_limit(2m)
-  tab = begin_without("The mouse", number: 60, needs_everyone: true)
+  tab = begin_tale(60, :enormous, needs_everyone: true, at_home: :mouse)
   expect tab.texts(css(".gauge, .hugs-left")) == ["Strength 4 of 22", "Hugs left: 2"]
   win_by_hints(tab, with_everyone(leaving_at_home(make_family(60, :enormous), :mouse)))
   expect tab.texts(css(".verses b")) == [
@@ -320,12 +310,7 @@ test "whoever stays at home is in no word or picture, from the first page throug
 
   family = leaving_at_home(make_family(number, :big), absent)
   var tale = Tale(if needs_everyone { with_everyone(family) } else { family })
-  tab = begin_without(
-    capitalized(absent.title),
-    number: number,
-    size: "Big",
-    needs_everyone: needs_everyone,
-  )
+  tab = begin_tale(number, :big, needs_everyone: needs_everyone, at_home: absent)
   while not tale.is_won() {
     if not tale.attempts.is_empty() { tab.click("Hint") }
     expect_no_sign_of(tab, absent)

@@ -5,7 +5,7 @@ import ./cast { Who }
 import ./everyone { with_everyone }
 import ./generate { FamilyNumber, TurnipSize, last_family_number, make_family }
 import ./names { Names }
-import ./play { begin_without, pull, recruit, teller }
+import ./play { begin_tale, pull, recruit, teller }
 import ./samples { deal, line_of, sorry }
 import ./speech { favor_name, stated }
 
@@ -124,7 +124,7 @@ fn line_up_without_the_donkey(tab: BrowserTab) {
 
 test "with the donkey at home, the others close up, and drop their quarrels with him"
     with test_tabs {
-  tab = begin_without("The donkey")
+  tab = begin_tale(529, :enormous, at_home: :donkey)
   expect tab.texts(css(".gauge")) == ["Strength 4 of 16"]
   for newcomers in [
     "Cousin Fig, Granny Dot and the goose",
@@ -142,7 +142,7 @@ test "with the donkey at home, the others close up, and drop their quarrels with
 }
 
 test "with the donkey at home, seven win after a reload, and supper seats eight" with test_tabs {
-  tab = begin_without("The donkey")
+  tab = begin_tale(529, :enormous, at_home: :donkey)
   line_up_without_the_donkey(tab)
   tab.reload()
   pull(tab)
@@ -159,7 +159,7 @@ test "with the donkey at home, seven win after a reload, and supper seats eight"
 
 test "with Granny Dot at home, Cousin Tilly has no sorry to ask for, and takes the bun"
     with test_tabs {
-  tab = begin_without("Granny Dot")
+  tab = begin_tale(529, :enormous, at_home: :granny)
   expect tab.texts(css(".gauge")) == ["Strength 4 of 18"] and not is_pictured(tab, :granny)
   for _ in 0..3 { pull(tab) }
   recruit(tab, "the donkey", "the honey pot")
@@ -176,7 +176,7 @@ test "with Granny Dot at home, Cousin Tilly has no sorry to ask for, and takes t
 
 test "with the cow at home, a sorry can come from someone who only comes out at the next pull"
     with test_tabs {
-  tab = begin_without("The cow", number: 5801)
+  tab = begin_tale(5801, :enormous, at_home: :cow)
   pull(tab)
   recruit(tab, "Aunt Bertha", "a sorry from Auntie Maud")
   expect not tab.texts(css(".helper h3")).has("Auntie Maud")
@@ -189,7 +189,7 @@ test "with the cow at home, a sorry can come from someone who only comes out at 
 
 test "with the pig at home, who isn't in the family, the same seven say the same things"
     with test_tabs {
-  tabs = [begin_without("The pig"), open_tab("/", browser: "other")]
+  tabs = [begin_tale(529, :enormous, at_home: :pig), open_tab("/", browser: "other")]
   expect not is_pictured(tabs[0], :pig) and is_pictured(tabs[1], :pig)
   for tab in tabs {
     for _ in 0..3 { pull(tab) }
@@ -200,7 +200,7 @@ test "with the pig at home, who isn't in the family, the same seven say the same
 }
 
 test "when everyone pulls, that's everyone who came" with test_tabs {
-  tab = begin_without("The donkey", needs_everyone: true)
+  tab = begin_tale(529, :enormous, needs_everyone: true, at_home: :donkey)
   expect tab.texts(css(".gauge, .hugs-left")) == ["Strength 4 of 18", "Hugs left: 1"]
   line_up_without_the_donkey(tab)
   pull(tab)
@@ -214,12 +214,12 @@ test "when everyone pulls, that's everyone who came" with test_tabs {
 
 test "the how-to-play shows someone else in place of whoever is at home" with test_tabs {
   (absent, gauge, faces) = each(
-    ("Nobody", "Strength 4 of 19", ["child", "pig", "granny", "mouse"]),
-    ("The pig", "Strength 4 of 19", ["child", "goat", "granny", "mouse"]),
-    ("Granny Dot", "Strength 4 of 16", ["child", "pig", "uncle", "mouse"]),
-    ("The mouse", "Strength 4 of 18", ["child", "pig", "granny", "cat"]),
+    (none, "Strength 4 of 19", ["child", "pig", "granny", "mouse"]),
+    (some(Who.pig), "Strength 4 of 19", ["child", "goat", "granny", "mouse"]),
+    (some(Who.granny), "Strength 4 of 16", ["child", "pig", "uncle", "mouse"]),
+    (some(Who.mouse), "Strength 4 of 18", ["child", "pig", "granny", "cat"]),
   )
-  tab = begin_without(absent, number: 11, size: "Big", needs_everyone: true)
+  tab = begin_tale(11, :big, needs_everyone: true, at_home: absent)
   expect tab.texts(css(".gauge")) == [gauge]
   for i, face in faces {
     expect tab.attribute(css(".how-to-play li:nth-child({i + 1}) .portrait"), "data-who") == face

@@ -1,8 +1,7 @@
 import test_tabs { BoundingBox, BrowserTab, css, open_blank_tab, open_tab, role, wait }
-import ./cast { Helper }
+import ./cast { Helper, Who }
 import ./play {
-  begin_with_everyone, begin_without, open_ready_to_win, open_small_tale, option_for, pull, recruit,
-  teller, win,
+  begin_tale, open_ready_to_win, open_small_tale, option_for, pull, recruit, teller, win,
 }
 
 with test_tabs
@@ -210,7 +209,7 @@ test "whatever is typed or pasted stays whole, and is taken just if it has up to
 }
 
 test "Everyone pulls brings a heavier turnip and a hug, and the first page says what's different" {
-  tab = begin_with_everyone(529, "Enormous")
+  tab = begin_tale(529, :enormous, needs_everyone: true)
   expect tab.texts(css(".gauge, .hugs-left")) == ["Strength 4 of 23", "Hugs left: 1"]
   expect teller(tab).ends_with(
     "enormous. It would take everyone, with treats to share and hugs to mend quarrels. Give it a pull!"
@@ -219,7 +218,7 @@ test "Everyone pulls brings a heavier turnip and a hug, and the first page says 
 }
 
 test "the box starts as it is in the current tale, and only Begin acts on it" {
-  tab = begin_with_everyone(2144, "Gigantic")
+  tab = begin_tale(2144, :gigantic, needs_everyone: true)
   tab.reload()
   tab.click("New tale")
   expect tab.is_checked("Everyone pulls")
@@ -252,11 +251,11 @@ test "the list has Nobody and the fifteen helpers, and a first visit has nobody 
 
 test "the list starts as it is in the current tale, and only Begin acts on it" {
   (absent, chosen, gauge) = each(
-    ("The donkey", "donkey", "Strength 4 of 16"),
-    ("The goose", "goose", "Strength 4 of 19"),
-    ("The pig", "pig", "Strength 4 of 21"),
+    (Who.donkey, "donkey", "Strength 4 of 16"),
+    (Who.goose, "goose", "Strength 4 of 19"),
+    (Who.pig, "pig", "Strength 4 of 21"),
   )
-  tab = begin_without(absent)
+  tab = begin_tale(529, :enormous, at_home: absent)
   tab.reload()
   tab.click("New tale")
   expect tab.value("Stays at home") == chosen
@@ -310,7 +309,7 @@ test "the names can't be changed alone until the list is put back" {
 }
 
 test "the donkey stays at home through a change of names, and through Cancel or Escape" {
-  tab = begin_without("The donkey")
+  tab = begin_tale(529, :enormous, at_home: :donkey)
   tab.click("New tale")
   tab.type("The grown-up", "Dad")
   expect not tab.is_visible(press_begin)
@@ -329,11 +328,11 @@ test "only Cancel closes the form on a choice of who stays at home that the tale
   // Two of these are in the family, and one isn't.
   choices: List<Helper?> = [none, :granny, :donkey, :pig]
   (before, chosen, is_changed_elsewhere) = (each(choices), each(choices), each(false, true))
-  tab = begin_without(option_for(if is_changed_elsewhere { chosen } else { before }))
+  tab = begin_tale(529, :enormous, at_home: if is_changed_elsewhere { chosen } else { before })
   tab.click("New tale")
   tab.type("The child", "Ada")
   tab.type("Stays at home", option_for(chosen))
-  if is_changed_elsewhere { begin_without(option_for(before)).close() }
+  if is_changed_elsewhere { begin_tale(529, :enormous, at_home: before).close() }
   is_warned = tab.is_visible(press_begin)
 
   // Whichever of the other buttons comes first is pressed.

@@ -55,30 +55,19 @@ pub fn rename(tab: BrowserTab, parent: Str, child: Str) {
   tab.click("Only change the names")
 }
 
-// Opens the page for the first time, and begins a tale in which everyone pulls.
-pub fn begin_with_everyone(number: Int, size: Str) -> BrowserTab {
-  tab = open_tab("/")
-  tab.click("New tale")
-  tab.click(size)
-  tab.click("Everyone pulls")
-  tab.type("Family number", "{number}")
-  tab.click("Begin")
-  tab
-}
-
-// Opens the page for the first time, and begins a tale that someone stays out of.
-pub fn begin_without(
-  absent: Str,
-  number: Int = 529,
-  size: Str = "Enormous",
+// Opens a tab, and begins this tale from the form.
+pub fn begin_tale(
+  number: Int,
+  size: TurnipSize,
   needs_everyone: Bool = false,
+  at_home: Helper? = none,
 ) -> BrowserTab {
   tab = open_tab("/")
   tab.click("New tale")
-  tab.click(size)
+  tab.click(capitalized(size.name))
   if needs_everyone { tab.click("Everyone pulls") }
   tab.type("Family number", "{number}")
-  tab.type("Stays at home", absent)
+  tab.type("Stays at home", option_for(at_home))
   tab.click("Begin")
   tab
 }
@@ -120,7 +109,9 @@ fn line_up_six(take tab: BrowserTab) -> BrowserTab {
 }
 
 // Begins family 529 with everyone needed, and lines up those who would win its ordinary tale.
-pub fn open_without_the_goose() -> BrowserTab { line_up_six(begin_with_everyone(529, "Enormous")) }
+pub fn open_without_the_goose() -> BrowserTab {
+  line_up_six(begin_tale(529, :enormous, needs_everyone: true))
+}
 
 pub const fig_and_wish = "Cousin Fig, who says, ‘I’ll only pull next to Granny Dot.’"
 

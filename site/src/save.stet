@@ -21,7 +21,7 @@ pub type Saved {
   pub readonly size: TurnipSize,
   pub readonly names: Names,
   pub readonly tale: Tale,
-  is_stand_in: Bool = false,  // The page made this tale up.
+  is_stand_in: Bool = false,      // The page made this tale up.
   at_home_check: Helper? = none,  // Older saves haven't got it.
 } where at_home_check is none or at_home_check == tale.family.at_home
 
