@@ -1,6 +1,7 @@
 import test_tabs { css, open_tab, wait }
 import ./play {
-  begin_tale, open_all_ready_to_win, open_small_tale, pull, recruit, rename, teller, win,
+  begin_tale, open_all_ready_to_win, open_small_tale, pull, recruit, reload_with, rename,
+  saved_text, teller, win,
 }
 
 with test_tabs
@@ -58,9 +59,7 @@ test "two tabs share one tale, and pulling in both at once makes one pull" {
 
 test "a saved tale that can't be won is set aside for a fresh one" {
   tab = open_small_tale()
-  saved = tab.stored(:local, "turnip") else panic("nothing was saved")
-  tab.store(:local, "turnip", saved.replace(`"weight":13`, `"weight":99`))
-  tab.reload()
+  reload_with(tab, saved_text(tab).replace(`"weight":13`, `"weight":99`))
   expect tab.texts(css(".gauge")) == ["Strength 4 of 21"]
 }
 

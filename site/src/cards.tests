@@ -1,8 +1,5 @@
 import test_tabs { BrowserTab, css, open_blank_tab, open_tab, wait }
-import ./play {
-  begin_tale, fig_and_wish, open_all_ready_to_win, open_ready_to_win, open_small_tale,
-  open_without_the_goose, pull, recruit, teller,
-}
+import ./play { begin_tale, fig_and_wish, open_all_ready_to_win, open_ready_to_win, open_small_tale, open_without_the_goose, pull, recruit, teller }
 
 with test_tabs
 

@@ -1,12 +1,13 @@
 import json
 import random { Rng }
-import test_tabs { BrowserTab, css, open_blank_tab, open_tab, wait }
+import test_tabs { BrowserTab, css, open_tab, wait }
 import ./cast { Helper, Who }
 import ./generate { make_family }
 import ./home { leaving_at_home }
 import ./line { Line }
 import ./play {
-  Listener, begin_tale, open_all_ready_to_win, open_small_tale, pull, recruit, teller, win,
+  Listener, begin_tale, open_all_ready_to_win, open_save, open_small_tale, pull, recruit,
+  reload_with, saved_text, teller, win,
 }
 import ./samples { deal, line_of, small_family, sorry }
 import ./tale { Tale }
@@ -17,10 +18,8 @@ with test_tabs
 const apology = "We couldn’t read your saved tale, so here is a fresh one."
 
 fn reload_edited(tab: BrowserTab, from: Str, to: Str) {
-  saved = tab.stored(:local, "turnip") else panic("nothing was saved")
-  expect saved.contains(from)
-  tab.store(:local, "turnip", saved.replace(from, to))
-  tab.reload()
+  expect saved_text(tab).contains(from)
+  reload_with(tab, saved_text(tab).replace(from, to))
 }
 
 test "a saved family with a repeat or a stranger is set aside for a fresh one" {
@@ -90,7 +89,7 @@ test "saved names that clash give way to the usual ones, and the tale is kept" {
 }
 
 fn saved_tale(tab: BrowserTab) -> Tale {
-  saved = json.try_decode<Saved>(tab.stored(:local, "turnip") else "")
+  saved = json.try_decode<Saved>(saved_text(tab))
   saved?.tale else panic("there's no saved tale")
 }
 
@@ -150,8 +149,7 @@ test "a damaged save is owned up to until the next pull, and a first visit has n
   if each(true, false) {
     reload_edited(tab, `"weight":21`, `"weight":99`)
   } else {
-    tab.store(:local, "turnip", `{`)
-    tab.reload()
+    reload_with(tab, `{`)
   }
 
   expect tab.is_visible(apology) and teller(tab).ends_with("Give it a pull!")
@@ -165,23 +163,17 @@ test "whichever byte of a save is lost, the tale is either kept or said to be go
   set_time_limit(2m)
   tab = open_small_tale()
   pull(tab)
-  saved = tab.stored(:local, "turnip") else panic("nothing was saved")
+  saved = saved_text(tab)
   is_cut_off = each(true, false)
   for at in 0..saved.size by 61 {
-    tab.store(
-      :local,
-      "turnip",
-      if is_cut_off { saved[..at] } else { saved[..at] + saved[at + 1..] },
-    )
-    tab.reload()
+    reload_with(tab, if is_cut_off { saved[..at] } else { saved[..at] + saved[at + 1..] })
     expect tab.is_visible(apology) == (tab.texts(css(".gauge")) == ["Strength 4 of 21"])
   }
 }
 
 test "only a pull or a new tale ends the message about a damaged save, in every tab" {
   tab = open_small_tale()
-  tab.store(:local, "turnip", "")
-  tab.reload()
+  reload_with(tab, "")
   other = open_tab("/")
   match each("recite", "rename", "abandon the form") {
     "recite" => tab.click("Recite it")
@@ -211,8 +203,7 @@ test "only a pull or a new tale ends the message about a damaged save, in every 
 
 test "the message about a damaged save ends even if nothing more can be saved" {
   tab = open_small_tale()
-  tab.store(:local, "turnip", `{`)
-  tab.reload()
+  reload_with(tab, `{`)
   tab.set_storage_full(true)
   expect tab.is_visible(apology)
   if each(true, false) {
@@ -274,15 +265,8 @@ const save_from_before_shares = [
   `"attempts":[{"bargains":[]},{"bargains":[]},{"bargains":[]}]},"is_stand_in":true}`,
 ].join("")
 
-fn open_old_save() -> BrowserTab {
-  tab = open_tab("/")
-  tab.store(:local, "turnip", save_from_before_shares)
-  tab.reload()
-  tab
-}
-
 test "a tale that was saved before there were shares opens as it was, and wins" {
-  tab = open_old_save()
+  tab = open_save(save_from_before_shares)
   expect saved_tale(tab).family == make_family(529, :enormous)
   expect tab.texts(css(".gauge")) == ["Strength 21 of 21"]
   tab.click("Ask the goose")
@@ -292,7 +276,7 @@ test "a tale that was saved before there were shares opens as it was, and wins" 
 }
 
 test "an ordinary tale that's saved with a share is damaged" {
-  tab = open_old_save()
+  tab = open_save(save_from_before_shares)
   tilly = `{"who":"tilly","favor":{"apology":"granny"}}]},"attempts"`
   reload_edited(tab, tilly, tilly.replace(`"apology":"granny"`, `"treat":"bun"`))
   expect tab.is_visible(apology)
@@ -337,9 +321,7 @@ test "a tale that was saved before anyone could stay at home opens as it was, wi
     (save_from_before_staying_home, "Strength 19 of 19"),
     (save_from_before_shares, "Strength 21 of 21"),
   )
-  tab = open_tab("/")
-  tab.store(:local, "turnip", saved)
-  tab.reload()
+  tab = open_save(saved)
   expect tab.texts(css(".gauge")) == [gauge] and not tab.is_visible(apology)
   pull(tab)
   expect tab.is_visible("To supper!")
@@ -358,10 +340,9 @@ test "a save that mentions whoever is at home is damaged" {
   expect tab.is_visible(apology)
 }
 
-fn damage(tab: BrowserTab, how: Str) {
-  saved = tab.stored(:local, "turnip") else panic("nothing was saved")
-  tab.store(:local, "turnip", if how == "cut" { saved[..saved.size - 5] } else { how })
-  tab.reload()
+fn reload_cut_short(tab: BrowserTab) {
+  saved = saved_text(tab)
+  reload_with(tab, saved[..saved.size - 5])
 }
 
 // What the form's list starts at.
@@ -388,20 +369,19 @@ const old_save_without_granny = [
   `"attempts":[{"bargains":[],"hugs":[]}]},"is_stand_in":false}`,
 ].join("")
 
-fn open_without_granny(is_old_save: Bool) -> BrowserTab {
-  if not is_old_save { return begin_tale(11, :big, at_home: :granny) }
-
-  tab = open_blank_tab()
-  tab.store(:local, "turnip", old_save_without_granny)
-  tab.visit("/")
-  tab
+fn open_with_granny_at_home(is_old_save: Bool) -> BrowserTab {
+  if is_old_save {
+    open_save(old_save_without_granny)
+  } else {
+    begin_tale(11, :big, at_home: :granny)
+  }
 }
 
 test "Granny Dot stays at home when the save is damaged, until a tale begins with Nobody" {
   is_old_save = each(false, true)
-  tab = open_without_granny(is_old_save)
+  tab = open_with_granny_at_home(is_old_save)
   if not is_old_save { pull(tab) }
-  damage(tab, each("cut", "oops"))
+  if each(true, false) { reload_cut_short(tab) } else { reload_with(tab, "oops") }
   expect tab.is_visible(apology) and tab.texts(css(".gauge")) == ["Strength 4 of 18"]
   expect tab.count(css("[data-who=granny]")) == 0 and listed_at_home(tab) == "granny"
   pull(tab)
@@ -411,7 +391,7 @@ test "Granny Dot stays at home when the save is damaged, until a tale begins wit
   tab.type("Stays at home", "Nobody")
   tab.click("Begin")
   tab.click("Begin anyway")
-  damage(tab, "cut")
+  reload_cut_short(tab)
   expect tab.texts(css(".gauge")) == ["Strength 4 of 21"]
   pull(tab)
   expect teller(tab).ends_with("The noise brought out Cousin Fig, the donkey and Granny Dot.")
@@ -421,8 +401,7 @@ test "a save that's missing gives way to an ordinary tale without Granny Dot, an
   tab = begin_tale(11, :big, needs_everyone: true, at_home: :granny)
   play.rename(tab, "Mama", "Ada")
   pull(tab)
-  tab.store(:local, "turnip", none)
-  tab.reload()
+  reload_with(tab, none)
   expect not tab.is_visible(apology)
     and tab.texts(css(".gauge, .hugs-left")) == ["Strength 4 of 18"]
   expect tab.texts(css(".verses b")) == ["Pip", "Mama"]
@@ -437,8 +416,7 @@ test "whoever is at home stays there through a lost or damaged save, a change of
   absent = each(Who.all.filter_map(who => Helper.of(who)))
   tab = begin_tale(11, :big, needs_everyone: true, at_home: absent)
   for (damaged, child) in [(none, "Ada"), (some(""), "Bo"), (some("null"), "Cy")] {
-    tab.store(:local, "turnip", damaged)
-    tab.reload()
+    reload_with(tab, damaged)
     expect_at_home(tab, absent)
     play.rename(tab, "Papa", child)
     expect saved_tale(tab).family == leaving_at_home(make_family(529, :enormous), absent)
@@ -448,8 +426,8 @@ test "whoever is at home stays there through a lost or damaged save, a change of
 // Much of this leaves a save that can still be read.
 test "whoever is at home stays there, whichever field of the save is lost, misspelled or changed" {
   set_time_limit(3m)
-  tab = open_without_granny(each(false, true))
-  saved = tab.stored(:local, "turnip") else panic("nothing was saved")
+  tab = open_with_granny_at_home(each(false, true))
+  saved = saved_text(tab)
   pieces = saved.split(',').list()
   for at, piece in pieces {
     // The lists of offers, demands and bargains are long, and all alike.
@@ -462,7 +440,7 @@ test "whoever is at home stays there, whichever field of the save is lost, missp
       saved.replace(piece, piece.replace(`"granny"`, "null")),
       saved.replace(piece, piece.replace(`"granny"`, `"cat"`)),
     ]) {
-      damage(tab, damaged)
+      reload_with(tab, damaged)
       expect_at_home(tab, :granny)
     }
   }
@@ -488,11 +466,11 @@ test "a tab that missed the choice doesn't bring its own tale back over a damage
 }
 
 test "a choice that can't be read is put right by the tale, and nobody is at home if neither can" {
-  tab = open_without_granny(false)
+  tab = open_with_granny_at_home(false)
   tab.store(:local, "turnip-at-home", each(none, some("oops"), some(`{"at_home":"child"}`)))
   is_reopened = each(true, false)
   if is_reopened { tab.reload() }
-  damage(tab, "cut")
+  reload_cut_short(tab)
   expect tab.is_visible(apology) and listed_at_home(tab) == if is_reopened { "granny" } else { "" }
 }
 
@@ -504,20 +482,19 @@ test "a choice that couldn't be saved at first is saved with the next move" {
   tab.click("Begin")
   tab.set_storage_full(false)
   pull(tab)
-  damage(tab, "cut")
+  reload_cut_short(tab)
   expect_at_home(tab, :granny)
 }
 
 test "the choice follows the latest tale, whichever tab or older page began it" {
   tabs = [begin_tale(529, :enormous, at_home: :pig), begin_tale(529, :enormous, at_home: :cat)]
   (saved, chosen) = each(
-    (tabs[1].stored(:local, "turnip") else panic("nothing was saved"), "cat"),
+    (saved_text(tabs[1]), "cat"),
     (old_save_without_granny, "granny"),
     (save_from_before_staying_home, ""),
   )
-  tabs[0].store(:local, "turnip", saved)
-  tabs[0].reload()
+  reload_with(tabs[0], saved)
   expect not tabs[0].is_visible(apology)
-  damage(tabs[0], "cut")
+  reload_cut_short(tabs[0])
   expect tabs[0].is_visible(apology) and tabs.all(tab => listed_at_home(tab) == chosen)
 }

@@ -5,9 +5,7 @@ import ./family { Family }
 import ./generate { FamilyNumber, TurnipSize, make_family }
 import ./home { leaving_at_home }
 import ./everyone { with_everyone }
-import ./play {
-  begin_tale, fig_and_wish, open_small_tale, open_without_the_goose, pull, recruit, teller,
-}
+import ./play { begin_tale, fig_and_wish, open_small_tale, open_without_the_goose, pull, recruit, teller }
 import ./refrain { recitation }
 import ./samples { deal, fiddle, gathering, small_family }
 import ./words { marks }

@@ -1,8 +1,6 @@
 import test_tabs { BoundingBox, BrowserTab, css, open_blank_tab, open_tab, role, wait }
 import ./cast { Helper, Who }
-import ./play {
-  begin_tale, open_ready_to_win, open_small_tale, option_for, pull, recruit, teller, win,
-}
+import ./play { begin_tale, open_ready_to_win, open_small_tale, option_for, pull, recruit, teller, win }
 
 with test_tabs
 

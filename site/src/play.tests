@@ -1,6 +1,6 @@
 // Steps that the page's tests share.
 import json
-import test_tabs { BrowserTab, css, open_tab, wait }
+import test_tabs { BrowserTab, css, open_blank_tab, open_tab, wait }
 import ./cast { Helper }
 import ./generate { TurnipSize, make_family }
 import ./names { capitalized }
@@ -35,11 +35,24 @@ pub fn open_line_of_eleven(number: Int) -> BrowserTab {
 }
 
 pub fn open_tale(tale: Tale, size: TurnipSize) -> BrowserTab {
-  tab = open_tab("/")
-  saved = `{"number":1,"size":` + json.encode(size) + `,"names":{},"tale":` + json.encode(tale)
-  tab.store(:local, "turnip", saved + "}")
-  tab.reload()
+  open_save(json.fill(`{"number":1,"size":?,"names":{},"tale":?}`, size, tale))
+}
+
+pub fn open_save(text: Str) -> BrowserTab {
+  tab = open_blank_tab()
+  tab.store(:local, "turnip", text)
+  tab.visit("/")
   tab
+}
+
+// Puts this text in place of the save, or removes that, and loads the page again.
+pub fn reload_with(tab: BrowserTab, text: Str?) {
+  tab.store(:local, "turnip", text)
+  tab.reload()
+}
+
+pub fn saved_text(tab: BrowserTab) -> Text {
+  tab.stored(:local, "turnip") else panic("nothing was saved")
 }
 
 pub fn pull(tab: BrowserTab) {
