@@ -1,5 +1,8 @@
 import test_tabs { BrowserTab, css, open_blank_tab, open_tab, wait }
-import ./play { begin_tale, fig_and_wish, open_all_ready_to_win, open_ready_to_win, open_small_tale, open_without_the_goose, pull, recruit, teller }
+import ./play {
+  begin_tale, buttons_on, fig_and_wish, open_all_ready_to_win, open_one_helper_short,
+  open_ready_to_win, open_small_tale, pull, recruit, recruit_all, small_answer, teller,
+}
 
 with test_tabs
 
@@ -39,9 +42,7 @@ test "the picture, the gauge and the refrain follow each bargain and move" {
 test "an arrow moves a helper just one place" {
   tab = open_small_tale()
   pull(tab)
-  recruit(tab, "Granny Dot", "the sticky bun")
-  recruit(tab, "the goat", "a sorry from Cousin Fig")
-  recruit(tab, "Cousin Fig", "the kite")
+  recruit_all(tab, small_answer[..3])
   (arrow, order) = each(
     ("Move Granny Dot back", "Cousin Fig, Granny Dot, the goat, Pip, Mama"),
     ("Move Cousin Fig forward", "the goat, Cousin Fig, Granny Dot, Pip, Mama"),
@@ -92,7 +93,7 @@ test "an ordinary tale offers no share or hug, and wins without the goose" {
 
 test "the goose shares the bun, and the line holds once it's beside Granny and Fig is hugged" {
   set_time_limit(2m)
-  tab = open_without_the_goose()
+  tab = open_one_helper_short()
   pull(tab)
   expect teller(tab) == "They pulled with a strength of 21, but needed 2 more."
   expect tab.is_visible("Let Cousin Tilly share the sticky bun")
@@ -194,7 +195,7 @@ test "with no hugs left none can be given, in this tab or another, until one is 
 }
 
 test "a tab that hasn't heard of another's hug or share can't give one too many" {
-  tab = open_without_the_goose()
+  tab = open_one_helper_short()
   tab.click("Ask the goose")
   elsewhere = open_tab("/", browser: "other")
   elsewhere.store(:local, "turnip", tab.stored(:local, "turnip"))
@@ -213,7 +214,7 @@ test "a tab that hasn't heard of another's hug or share can't give one too many"
 
 test "a double click makes one share or one hug" {
   set_time_limit(2m)
-  tab = open_without_the_goose()
+  tab = open_one_helper_short()
   tab.resize(360, 1400)
   tab.click("Ask the goose")
   tab.double_click("Let the goose share the sticky bun")
@@ -291,13 +292,9 @@ test "whatever a share or a hug moves under the hand, more taps there change not
   recruit(tab, "Cousin Fig", "the kite")
   for name in ["the donkey", "the goose", "Uncle Boris"] { tab.click("Ask {name}") }
   start = tab.stored(:local, "turnip")
-  tiles = tab.screen()
-    .split('[')
-    .list()[1..]
-    .map(rest => Text(rest.cut(']').0))
-    .filter(
-      it => (it.starts_with("Hug ") or it.contains(" share ")) and not it.ends_with("disabled")
-    )
+  tiles = buttons_on(tab).filter(
+    it => (it.starts_with("Hug ") or it.contains(" share ")) and not it.ends_with("disabled")
+  )
   expect tiles.size == 7
   for label in tiles {
     tab.store(:local, "turnip", start)

@@ -1,21 +1,22 @@
 import test_tabs { BrowserTab, becomes_true, css, open_tab, wait }
-import ./play { Listener, open_ready_to_win, open_small_tale, pull, recruit, teller }
+import ./play {
+  Listener, open_ready_to_win, open_small_tale, pull, recruit, recruit_all, small_answer, teller,
+}
 import ./voice { Voice }
 
 with test_tabs
 
-fn open_line_of_three() -> BrowserTab {
+// Opens the small tale with everyone out, and this much of its winning line recruited.
+fn open_line_of(helpers: Size) -> BrowserTab {
   tab = open_small_tale()
-  pull(tab)
-  recruit(tab, "Granny Dot", "the sticky bun")
-  recruit(tab, "the goat", "a sorry from Cousin Fig")
-  recruit(tab, "Cousin Fig", "the kite")
+  for _ in 0..2 { pull(tab) }
+  recruit_all(tab, small_answer[..helpers])
   tab
 }
 
 test "a helper can be dragged along the line in the picture" {
   set_time_limit(2m)
-  tab = open_line_of_three()
+  tab = open_line_of(3)
   tab.drag("Move Granny Dot", "Move Cousin Fig")
   wait(1s)
   expect tab.texts(css(".verses b")) == ["Granny Dot", "Cousin Fig", "the goat", "Pip", "Mama"]
@@ -24,7 +25,7 @@ test "a helper can be dragged along the line in the picture" {
 
 test "the keys move a helper too, and Escape puts them back" {
   set_time_limit(2m)
-  tab = open_line_of_three()
+  tab = open_line_of(3)
   (last_key, tail) = each(("space", "the goat"), ("escape", "Cousin Fig"))
   tab.press_in("Move Cousin Fig", "space")
   tab.press("right")
@@ -86,26 +87,11 @@ test "Stuck! waits for the couplet, and never shows if the line has changed by t
   }
 }
 
-// Stops just short of a pull that ends in this phase.
-fn open_before(result: Str) -> BrowserTab {
-  tab = open_small_tale()
-  pull(tab)
-  pull(tab)
-  recruit(tab, "Granny Dot", "the sticky bun")
-  if result != "stuck" { recruit(tab, "the goat", "a sorry from Cousin Fig") }
-  if result == "pulled_up" {
-    recruit(tab, "Cousin Fig", "the kite")
-    recruit(tab, "the mouse", "the cheese")
-  }
-
-  tab
-}
-
 test "at every moment the line heaves until the couplet, and from then on the result shows"
     with Voice = Listener { is_stuck: true } {
   set_time_limit(2m)
-  result = each("stuck", "tumbled", "pulled_up")
-  tab = open_before(result)
+  (helpers, result) = each((1, "stuck"), (2, "tumbled"), (4, "pulled_up"))
+  tab = open_line_of(helpers)
 
   // This voice is slow, so the couplet comes three times later than it does in silence.
   if each(true, false) { tab.click("Voice") }
@@ -123,7 +109,7 @@ test "at every moment the line heaves until the couplet, and from then on the re
 
 test "any other recital leaves the result in its picture, even if it cuts in on a pull's" {
   set_time_limit(2m)
-  tab = open_before("pulled_up")
+  tab = open_line_of(4)
   tab.click("Pull!")
   wait_to_hear(tab, "There was the mouse")
   if each(true, false) {

@@ -5,10 +5,7 @@ import ./cast { Helper, Who }
 import ./generate { make_family }
 import ./home { leaving_at_home }
 import ./line { Line }
-import ./play {
-  Listener, begin_tale, open_all_ready_to_win, open_save, open_small_tale, pull, recruit,
-  reload_with, saved_text, teller, win,
-}
+import ./play { Listener, begin_tale, buttons_on, open_all_ready_to_win, open_save, open_small_tale, pull, recruit, reload_with, saved_text, teller, win }
 import ./samples { deal, line_of, small_family, sorry }
 import ./tale { Tale }
 import ./voice { Voice }
@@ -95,8 +92,7 @@ fn saved_tale(tab: BrowserTab) -> Tale {
 
 // The buttons are read off the screen, so that one that's added later gets pressed too.
 fn press_anything_but(tab: BrowserTab, spared: [Str], edit rng: Rng) {
-  labels = tab.screen().split('[').list()[1..].map(rest => Text(rest.cut(']').0))
-  buttons = labels.filter(
+  buttons = buttons_on(tab).filter(
     it => not spared.has(it) and not it.contains(", ") and not it.starts_with("Move ")
   )
   match rng.below(10) {

@@ -5,7 +5,7 @@ import ./family { Family }
 import ./generate { FamilyNumber, TurnipSize, make_family }
 import ./home { leaving_at_home }
 import ./everyone { with_everyone }
-import ./play { begin_tale, fig_and_wish, open_small_tale, open_without_the_goose, pull, recruit, teller }
+import ./play { begin_tale, fig_and_wish, open_one_helper_short, open_small_tale, pull, recruit, teller }
 import ./refrain { recitation }
 import ./samples { deal, fiddle, gathering, small_family }
 import ./words { marks }
@@ -61,7 +61,7 @@ test "hints win from the start, and after every hug was spent on conditions that
 
 test "a line of the child's own that one hug would win gets that hug, and then a pull"
     with test_tabs {
-  tab = open_without_the_goose()
+  tab = open_one_helper_short()
   tab.click("Ask the goose")
   tab.click("Let the goose share the sticky bun")
   for _ in 0..4 { tab.click("Move the goose forward") }

@@ -5,7 +5,7 @@ import ./cast { Who }
 import ./everyone { with_everyone }
 import ./generate { FamilyNumber, TurnipSize, last_family_number, make_family }
 import ./names { Names }
-import ./play { begin_tale, pull, recruit, teller }
+import ./play { begin_tale, first_answer, line_up, pull, recruit, teller }
 import ./samples { deal, line_of, sorry }
 import ./speech { favor_name, stated }
 
@@ -113,14 +113,7 @@ fn conditions_of(tab: BrowserTab, name: Str) -> List<Text> {
 
 fn is_pictured(tab: BrowserTab, who: Who) -> Bool { tab.count(css("[data-who={who.name}]")) > 0 }
 
-fn line_up_without_the_donkey(tab: BrowserTab) {
-  for _ in 0..3 { pull(tab) }
-  recruit(tab, "Granny Dot", "the sticky bun")
-  recruit(tab, "Cousin Fig", "the kite")
-  recruit(tab, "the mouse", "the cheese")
-  recruit(tab, "Uncle Boris", "the seashell")
-  recruit(tab, "Cousin Tilly", "a sorry from Granny Dot")
-}
+const line_without_the_donkey = first_answer.filter(((name, _)) => name != "the donkey")
 
 test "with the donkey at home, the others close up, and drop their quarrels with him"
     with test_tabs {
@@ -143,7 +136,7 @@ test "with the donkey at home, the others close up, and drop their quarrels with
 
 test "with the donkey at home, seven win after a reload, and supper seats eight" with test_tabs {
   tab = begin_tale(529, :enormous, at_home: :donkey)
-  line_up_without_the_donkey(tab)
+  line_up(tab, line_without_the_donkey)
   tab.reload()
   pull(tab)
   expect teller(tab) == "All 7 of them pulled together, and up came the turnip!"
@@ -202,7 +195,7 @@ test "with the pig at home, who isn't in the family, the same seven say the same
 test "when everyone pulls, that's everyone who came" with test_tabs {
   tab = begin_tale(529, :enormous, needs_everyone: true, at_home: :donkey)
   expect tab.texts(css(".gauge, .hugs-left")) == ["Strength 4 of 18", "Hugs left: 1"]
-  line_up_without_the_donkey(tab)
+  line_up(tab, line_without_the_donkey)
   pull(tab)
   expect teller(tab) == "They pulled with a strength of 16, but needed 2 more."
   recruit(tab, "the goose", "the honey pot")

@@ -90,47 +90,73 @@ pub fn option_for(absent: Helper?) -> Text { capitalized(absent?.title else "nob
 
 pub fn teller(tab: BrowserTab) -> Text { tab.texts(css(".teller")).join("") }
 
+// What the screen gives in brackets for each button, which is its label and then any state.
+pub fn buttons_on(tab: BrowserTab) -> List<Text> {
+  tab.screen().split('[').list()[1..].map(rest => Text(rest.cut(']').0))
+}
+
 pub fn recruit(tab: BrowserTab, name: Str, favor: Str) {
   tab.click("Ask {name}")
   tab.click("Give {name} {favor}")
 }
 
+pub fn recruit_all(tab: BrowserTab, line: [(Text, Text)]) {
+  for (name, favor) in line { recruit(tab, name, favor) }
+}
+
+// This line wins the small tale. It's in the words of the cards, from the turnip back.
+pub const small_answer: List<(Text, Text)> = [
+  ("Granny Dot", "the sticky bun"),
+  ("the goat", "a sorry from Cousin Fig"),
+  ("Cousin Fig", "the kite"),
+  ("the mouse", "the cheese"),
+]
+
 // Wins the small tale in four pulls: two alone, a tumble, and the one that works.
 pub fn win(tab: BrowserTab) {
   pull(tab)
   pull(tab)
-  recruit(tab, "Granny Dot", "the sticky bun")
-  recruit(tab, "the goat", "a sorry from Cousin Fig")
+  recruit_all(tab, small_answer[..2])
   pull(tab)
-  recruit(tab, "Cousin Fig", "the kite")
-  recruit(tab, "the mouse", "the cheese")
+  recruit_all(tab, small_answer[2..])
   pull(tab)
 }
 
-// Opens the page for the first time, on family 529, and plays until one more pull would win.
-pub fn open_ready_to_win() -> BrowserTab { line_up_six(open_tab("/")) }
+// This line wins the ordinary tale of family 529, which a first visit meets. It leaves out the goose.
+pub const first_answer: List<(Text, Text)> = [
+  ("the donkey", "the honey pot"),
+  ("Granny Dot", "the sticky bun"),
+  ("Cousin Fig", "the kite"),
+  ("the mouse", "the cheese"),
+  ("Uncle Boris", "the seashell"),
+  ("Cousin Tilly", "a sorry from Granny Dot"),
+]
 
-fn line_up_six(take tab: BrowserTab) -> BrowserTab {
+// Pulls until all of an enormous family have come out, and recruits this line.
+pub fn line_up(tab: BrowserTab, line: [(Text, Text)]) {
   for _ in 0..3 { pull(tab) }
-  recruit(tab, "the donkey", "the honey pot")
-  recruit(tab, "Granny Dot", "the sticky bun")
-  recruit(tab, "Cousin Fig", "the kite")
-  recruit(tab, "the mouse", "the cheese")
-  recruit(tab, "Uncle Boris", "the seashell")
-  recruit(tab, "Cousin Tilly", "a sorry from Granny Dot")
+  recruit_all(tab, line)
+}
+
+// Opens the page for the first time, and plays until one more pull would win.
+pub fn open_ready_to_win() -> BrowserTab {
+  tab = open_tab("/")
+  line_up(tab, first_answer)
   tab
 }
 
-// Begins family 529 with everyone needed, and lines up those who would win its ordinary tale.
-pub fn open_without_the_goose() -> BrowserTab {
-  line_up_six(begin_tale(529, :enormous, needs_everyone: true))
+// Begins family 529 with everyone needed, and lines up all but the goose, who has yet to be asked.
+pub fn open_one_helper_short() -> BrowserTab {
+  tab = begin_tale(529, :enormous, needs_everyone: true)
+  line_up(tab, first_answer)
+  tab
 }
 
 pub const fig_and_wish = "Cousin Fig, who says, ‘I’ll only pull next to Granny Dot.’"
 
 // Goes on until one more pull would win, with the bun shared and Cousin Fig hugged.
 pub fn open_all_ready_to_win() -> BrowserTab {
-  tab = open_without_the_goose()
+  tab = open_one_helper_short()
   pull(tab)
   tab.click("Ask the goose")
   tab.click("Let the goose share the sticky bun")
