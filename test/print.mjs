@@ -25,32 +25,17 @@ async function checkBook(page, title, saved, pages) {
   }
 }
 
-// There's a page for each length of line, and no ordinary tale has longer ones. Every helper has two
-// long grudges, the most that anyone is dealt, and they all let go, which makes the longest caption.
-async function longestTale(page) {
-  const saved = await page.wonTale({ number: 1, size: "Gigantic" }, (answer) => {
-    const shuffled = [1, 3, 5, 0, 2, 4, 6].map((place) => answer[place]);
-    return shuffled.map((_, last) => shuffled.slice(0, last + 1));
-  });
-  const { family } = saved.tale;
-  const line = family.winning_line.bargains.map((bargain) => bargain.who);
-  family.demands = line.flatMap((who, place) => [
-    { who, condition: { next_to: line[place - 1] ?? "child" } },
-    { who, condition: { wont_be_held_by: "dog" } },
-  ]);
-  return saved;
-}
-
-// The same for lines of up to eleven. Four of the grudges last until a hug, and no child has more.
-async function longestTaleOfAll(page) {
-  const choice = { number: 2144, size: "Gigantic", everyonePulls: true };
+// There's a page for each length of line, and this family's are as long as its kind of tale has.
+// Every helper has two long grudges, the most that anyone is dealt, and they all let go, which makes
+// the longest caption. Those at `huggedPlaces` in the winning line have one that lasts until a hug.
+async function longestTale(page, choice, huggedPlaces = []) {
   const saved = await page.wonTale(choice, (answer) => {
-    const shuffled = [1, 3, 5, 7, 0, 2, 4, 6, 8].map((place) => answer[place]);
+    const shuffled = [1, 0].flatMap((parity) => answer.filter((_, place) => place % 2 === parity));
     return shuffled.map((_, last) => shuffled.slice(0, last + 1));
   });
   const { family, attempts } = saved.tale;
   const line = family.winning_line.bargains.map((bargain) => bargain.who);
-  const hugs = [1, 3, 5, 7].map((place) => ({ who: line[place], condition: { next_to: "granny" } }));
+  const hugs = huggedPlaces.map((place) => ({ who: line[place], condition: { next_to: "granny" } }));
   family.demands = line.flatMap((who, place) => [
     { who, condition: { next_to: line[place - 1] ?? "child" } },
     hugs.find((hug) => hug.who === who) ?? { who, condition: { wont_be_held_by: "dog" } },
@@ -93,7 +78,9 @@ await withPage(async (page) => {
   const everyone = { number: 1, size: "Gigantic", everyonePulls: true };
   await checkBook(page, "A line of eleven", await page.wonTale(everyone), 4);
 
-  const [longest, ofAll] = [await longestTale(page), await longestTaleOfAll(page)];
+  const longest = await longestTale(page, { number: 1, size: "Gigantic" });
+  const fourHugs = [1, 3, 5, 7]; // No child has more.
+  const ofAll = await longestTale(page, { ...everyone, number: 2144 }, fourHugs);
   for (const names of [
     { parent: "Great-Grandma Hattie", child: "Maximiliana Wilhelma" },
     { parent: "🐻".repeat(20), child: "W".repeat(20) },
