@@ -1,5 +1,7 @@
 import test_tabs { css, open_tab, wait }
-import ./play { begin_tale, open_all_ready_to_win, open_small_tale, pull, recruit, reload_with, rename, saved_text, teller, win }
+import ./play {
+  begin_tale, open_all_ready_to_win, open_small_tale, pull, recruit, rename, teller, win,
+}
 
 with test_tabs
 
@@ -52,12 +54,6 @@ test "two tabs share one tale, and pulling in both at once makes one pull" {
   expect not first.is_visible("Skip")
   recruit(first, "Cousin Fig", "the kite")
   expect second.texts(css(".verses b")) == ["Cousin Fig", "Granny Dot", "Pip", "Mama"]
-}
-
-test "a saved tale that can't be won is set aside for a fresh one" {
-  tab = open_small_tale()
-  reload_with(tab, saved_text(tab).replace(`"weight":13`, `"weight":99`))
-  expect tab.texts(css(".gauge")) == ["Strength 4 of 21"]
 }
 
 test "the garden and the book fit a phone" {

@@ -1,8 +1,5 @@
 import test_tabs { BrowserTab, css, open_blank_tab, open_tab, wait }
-import ./play {
-  begin_tale, buttons_on, fig_and_wish, open_all_ready_to_win, open_one_helper_short,
-  open_ready_to_win, open_small_tale, pull, recruit, recruit_all, small_answer, teller,
-}
+import ./play { begin_tale, buttons_on, fig_and_wish, open_all_ready_to_win, open_one_helper_short, open_ready_to_win, open_small_tale, pull, recruit, recruit_all, small_answer, teller }
 
 with test_tabs
 

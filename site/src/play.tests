@@ -5,6 +5,7 @@ import ./cast { Helper }
 import ./generate { TurnipSize, make_family }
 import ./names { capitalized }
 import ./samples { gathering, small_family }
+import ./save { Saved }
 import ./tale { Tale }
 import ./voice { Voice }
 import ./winnable { follow_hints }
@@ -54,6 +55,12 @@ pub fn reload_with(tab: BrowserTab, text: Str?) {
 pub fn saved_text(tab: BrowserTab) -> Text {
   tab.stored(:local, "turnip") else panic("nothing was saved")
 }
+
+pub fn saved_tale(tab: BrowserTab) -> Tale {
+  json.try_decode<Saved>(saved_text(tab))?.tale else panic("the save can't be read")
+}
+
+pub const apology = "We couldn’t read your saved tale, so here is a fresh one."
 
 pub fn pull(tab: BrowserTab) {
   tab.click("Pull!")
