@@ -1,14 +1,16 @@
 import random
-import test_tabs { BrowserTab, css, wait }
+import test_tabs { BrowserTab, css }
 import ./cast { Helper }
 import ./family { Family }
 import ./generate { FamilyNumber, TurnipSize, make_family }
 import ./home { leaving_at_home }
 import ./everyone { with_everyone }
-import ./play { begin_tale, fig_and_wish, open_one_helper_short, open_small_tale, pull, recruit, teller }
+import ./play {
+  begin_tale, fig_and_wish, open_one_helper_short, open_small_tale, press_for, pull, recruit,
+  teller,
+}
 import ./refrain { recitation }
 import ./samples { deal, fiddle, gathering, small_family }
-import ./words { marks }
 import ./winnable { follow_hint }
 
 test "hints win with any family, from any muddle" (
@@ -185,30 +187,6 @@ test "the page has a button for each hint, and shows the proved refrain all the 
   expect tab.is_visible("To supper!")
 }
 
-fn press_for(tab: BrowserTab, hint: Hint, tale: Tale) {
-  match hint {
-    :pull | :make_noise => pull(tab)
-    :ask(who) => tab.click("Ask {who.title}")
-    :give(bargain) => tab.click("Give {bargain.who.title} {favor_name(bargain.favor, Names())}")
-    :move(who, to) => {
-      from = tale.line.place_of(who) else panic("the hint moves a bystander")
-      for _ in to..from { tab.click("Move {who.title} forward") }
-    }
-    :dismiss(who) => tab.click("Let {who.title} sit out")
-    :share(bargain) =>
-      tab.click("Let {bargain.who.title} share {favor_name(bargain.favor, Names())}")
-    :hug(demand) => tab.click("Hug {speaker(demand)}")
-    :take_back(demand) => tab.click("Take back the hug from {speaker(demand)}")
-  }
-
-  // The next button may be on the same spot.
-  if hint is :share(_) | :hug(_) { wait(1100ms) }
-}
-
-fn speaker(demand: Demand) -> Text {
-  "{demand.who.title}, who says, ‘{stated(demand.condition, Names())}’"
-}
-
 test "the page has a button for each hint when everyone pulls, with both hugs spent amiss"
     with test_tabs {
   set_time_limit(2m)
@@ -281,47 +259,4 @@ test "the hints lead all of family 60 but the mouse to a line with a share and t
   ]
   expect tab.texts(css(".place:has(.half [data-favor=comb])")) == ["Uncle Boris", "Cousin Tilly"]
   expect tab.texts(css(".place:has(.hug)")) == ["Cousin Fig", "Cousin Tilly"]
-}
-
-fn expect_no_sign_of(tab: BrowserTab, absent: Who) {
-  words = tab.screen().lower_ascii()
-  own = marks(absent)
-  for sign in [absent.title, own.back, own.grip, own.charm, own.misdeed] {
-    expect not words.contains(sign.lower_ascii())
-  }
-
-  expect tab.count(css("[data-who={absent.name}]")) == 0
-}
-
-test "whoever stays at home is in no word or picture, from the first page through the hints to the book"
-    with test_tabs {
-  set_time_limit(5m)
-  absent = each(Who.all.filter_map(who => Helper.of(who)))
-  needs_everyone = each(true, false)
-
-  // It's the first family in which somebody has something to say about them.
-  var number = 1
-  while make_family(number, :big).demands.all(it => it.condition.subject() != absent)
-      and absent != :mouse {
-    number += 1
-  }
-
-  family = leaving_at_home(make_family(number, :big), absent)
-  var tale = Tale(if needs_everyone { with_everyone(family) } else { family })
-  tab = begin_tale(number, :big, needs_everyone: needs_everyone, at_home: absent)
-  while not tale.is_won() {
-    if not tale.attempts.is_empty() { tab.click("Hint") }
-    expect_no_sign_of(tab, absent)
-    press_for(tab, next_hint(tale), tale)
-    follow_hint(edit tale)
-    expect_no_sign_of(tab, absent)
-  }
-
-  tab.click("To supper!")
-  expect_no_sign_of(tab, absent)
-  tab.click("Read from the start")
-  while tab.is_visible("Turn the page") {
-    expect_no_sign_of(tab, absent)
-    tab.click("Turn the page")
-  }
 }

@@ -4,10 +4,14 @@ import test_tabs { BrowserTab, css, open_tab }
 import ./cast { Who }
 import ./everyone { with_everyone }
 import ./generate { FamilyNumber, TurnipSize, last_family_number, make_family }
+import ./hints { next_hint }
 import ./names { Names }
-import ./play { begin_tale, first_answer, line_up, pull, recruit, teller }
+import ./play { begin_tale, first_answer, line_up, press_for, pull, recruit, teller }
 import ./samples { deal, line_of, sorry }
 import ./speech { favor_name, stated }
+import ./tale { Tale }
+import ./winnable { follow_hint }
+import ./words { marks }
 
 fn members(family: Family) -> List<Helper> { family.helpers.filter_map(who => Helper.of(who)) }
 
@@ -216,5 +220,48 @@ test "the how-to-play shows someone else in place of whoever is at home" with te
   expect tab.texts(css(".gauge")) == [gauge]
   for i, face in faces {
     expect tab.attribute(css(".how-to-play li:nth-child({i + 1}) .portrait"), "data-who") == face
+  }
+}
+
+fn expect_no_sign_of(tab: BrowserTab, absent: Who) {
+  words = tab.screen().lower_ascii()
+  own = marks(absent)
+  for sign in [absent.title, own.back, own.grip, own.charm, own.misdeed] {
+    expect not words.contains(sign.lower_ascii())
+  }
+
+  expect tab.count(css("[data-who={absent.name}]")) == 0
+}
+
+test "whoever stays at home is in no word or picture, from the first page through the hints to the book"
+    with test_tabs {
+  set_time_limit(5m)
+  absent = each(Who.all.filter_map(who => Helper.of(who)))
+  needs_everyone = each(true, false)
+
+  // It's the first family in which somebody has something to say about them.
+  var number = 1
+  while make_family(number, :big).demands.all(it => it.condition.subject() != absent)
+      and absent != :mouse {
+    number += 1
+  }
+
+  family = leaving_at_home(make_family(number, :big), absent)
+  var tale = Tale(if needs_everyone { with_everyone(family) } else { family })
+  tab = begin_tale(number, :big, needs_everyone: needs_everyone, at_home: absent)
+  while not tale.is_won() {
+    if not tale.attempts.is_empty() { tab.click("Hint") }
+    expect_no_sign_of(tab, absent)
+    press_for(tab, next_hint(tale), tale)
+    follow_hint(edit tale)
+    expect_no_sign_of(tab, absent)
+  }
+
+  tab.click("To supper!")
+  expect_no_sign_of(tab, absent)
+  tab.click("Read from the start")
+  while tab.is_visible("Turn the page") {
+    expect_no_sign_of(tab, absent)
+    tab.click("Turn the page")
   }
 }

@@ -2,10 +2,13 @@
 import json
 import test_tabs { BrowserTab, css, open_blank_tab, open_tab, wait }
 import ./cast { Helper }
+import ./conditions { Demand }
 import ./generate { TurnipSize, make_family }
-import ./names { capitalized }
+import ./hints { Hint }
+import ./names { Names, capitalized }
 import ./samples { gathering, small_family }
 import ./save { Saved }
+import ./speech { favor_name, stated }
 import ./tale { Tale }
 import ./voice { Voice }
 import ./winnable { follow_hints }
@@ -174,4 +177,29 @@ pub fn open_all_ready_to_win() -> BrowserTab {
   tab.click("Hug {fig_and_wish}")
   wait(2s)
   tab
+}
+
+// Does what this hint says, on a page that shows this tale.
+pub fn press_for(tab: BrowserTab, hint: Hint, tale: Tale) {
+  match hint {
+    :pull | :make_noise => pull(tab)
+    :ask(who) => tab.click("Ask {who.title}")
+    :give(bargain) => tab.click("Give {bargain.who.title} {favor_name(bargain.favor, Names())}")
+    :move(who, to) => {
+      from = tale.line.place_of(who) else panic("the hint moves a bystander")
+      for _ in to..from { tab.click("Move {who.title} forward") }
+    }
+    :dismiss(who) => tab.click("Let {who.title} sit out")
+    :share(bargain) =>
+      tab.click("Let {bargain.who.title} share {favor_name(bargain.favor, Names())}")
+    :hug(demand) => tab.click("Hug {speaker(demand)}")
+    :take_back(demand) => tab.click("Take back the hug from {speaker(demand)}")
+  }
+
+  // The next button may be on the same spot.
+  if hint is :share(_) | :hug(_) { wait(1100ms) }
+}
+
+fn speaker(demand: Demand) -> Text {
+  "{demand.who.title}, who says, ‘{stated(demand.condition, Names())}’"
 }
