@@ -1,5 +1,7 @@
 import test_tabs { css, open_tab, wait }
-import ./play { begin_tale, open_all_ready_to_win, open_small_tale, pull, recruit, rename, teller, win }
+import ./play {
+  begin_tale, open_all_ready_to_win, open_small_tale, pull, recruit, rename, teller, win,
+}
 
 with test_tabs
 

@@ -1,6 +1,9 @@
 import test_tabs { css, wait }
 import ./generate { make_family }
-import ./play { Listener, open_all_ready_to_win, open_long_tale, open_ready_to_win, open_small_tale, open_tale, pull, teller, win }
+import ./play {
+  Listener, open_all_ready_to_win, open_long_tale, open_ready_to_win, open_small_tale, open_tale,
+  pull, teller, win,
+}
 import ./samples { deal }
 import ./tale { Tale }
 import ./voice { Voice }

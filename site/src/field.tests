@@ -1,5 +1,7 @@
 import test_tabs { BrowserTab, becomes_true, css, open_tab, wait }
-import ./play { Listener, open_ready_to_win, open_small_tale, pull, recruit, recruit_all, small_answer, teller }
+import ./play {
+  Listener, open_ready_to_win, open_small_tale, pull, recruit, recruit_all, small_answer, teller,
+}
 import ./voice { Voice }
 
 with test_tabs

@@ -1,6 +1,8 @@
 import test_tabs { BoundingBox, BrowserTab, css, open_blank_tab, open_tab, role, wait }
 import ./cast { Helper, Who }
-import ./play { begin_tale, open_ready_to_win, open_small_tale, option_for, pull, recruit, teller, win }
+import ./play {
+  begin_tale, open_ready_to_win, open_small_tale, option_for, pull, recruit, teller, win,
+}
 
 with test_tabs
 
@@ -271,26 +273,6 @@ test "the list starts as it is in the current tale, and only Begin acts on it" {
   expect tab.value("Stays at home") == ""
 }
 
-test "on a phone, the list and Begin are both in sight, with no sideways scrolling" {
-  set_time_limit(2m)
-  tab = open_tab("/")
-  tab.resize(360, 740)
-  tab.click("New tale")
-  tab.type("Stays at home", "Auntie Maud")
-  wait(1s)
-  expect not tab.overflows_horizontally(css("html, .new-tale"))
-  form = tab.bounding_box(css(".new-tale"))
-  for control in ["Stays at home", "Begin"] {
-    box = tab.bounding_box(control)
-    expect box.x + box.width <= 360.0 and box.y + box.height <= min(form.y + form.height, 740.0)
-  }
-
-  tab.click("Begin")
-  expect not tab.overflows_horizontally(css("html"))
-  tab.click("New tale")
-  expect tab.value("Stays at home") == "maud"
-}
-
 const press_begin = "Press Begin to change who stays at home."
 
 test "the names can't be changed alone until the list is put back" {
@@ -340,9 +322,9 @@ test "only Cancel closes the form on a choice of who stays at home that the tale
   expect is_warned == (chosen != before)
 }
 
-fn open_form_on_a_phone(width: Int, height: Int) -> BrowserTab {
+fn open_form_on_a_phone(width: Int, height: Int, has_touch: Bool) -> BrowserTab {
   tab = open_blank_tab()
-  tab.add_touch_screen()
+  if has_touch { tab.add_touch_screen() }
   tab.resize(width, height)
   tab.visit("/")
   tab.click("New tale")
@@ -350,53 +332,70 @@ fn open_form_on_a_phone(width: Int, height: Int) -> BrowserTab {
 }
 
 // The form has to be unscrolled, or a step that scrolled it might have brought the box into view.
-fn expect_in_view(tab: BrowserTab, box: BoundingBox) {
+fn expect_in_view(tab: BrowserTab, box: BoundingBox, screen: BoundingBox) {
   form = tab.bounding_box(css(".new-tale"))
   expect 0.0 <= form.y <= tab.bounding_box(css(".new-tale h2")).y
-  expect form.x <= box.x and box.x + box.width <= form.x + form.width
-  expect form.y <= box.y and box.y + box.height <= form.y + form.height
+  for frame in [form, screen] {
+    expect frame.x <= box.x and box.x + box.width <= frame.x + frame.width
+    expect frame.y <= box.y and box.y + box.height <= frame.y + frame.height
+  }
 }
 
-test "on a touch screen of 360 by 740, the three buttons are whole, with any of the messages" {
-  set_time_limit(2m)
-  tab = open_form_on_a_phone(360, 740)
-  for (field, text) in [
-    ("The child", "Pip"),
-    ("Stays at home", "Auntie Maud"),
-    ("The child", "W".repeat(21)),
-  ] {
-    tab.type(field, text)
-    wait(1s)
-    for button in ["Cancel", "Only change the names", "Begin"] {
-      expect_in_view(tab, tab.bounding_box(button))
-    }
-
-    expect not tab.overflows_horizontally(css("html, .new-tale"))
-    expect not tab.bounding_box(css(".who-comes")).overlaps(tab.bounding_box(css("form footer")))
+fn expect_buttons_and_messages(tab: BrowserTab, messages: [Text], screen: BoundingBox) {
+  expect tab.texts(css(".new-tale button")) == ["Cancel", "Only change the names", "Begin"]
+  expect tab.texts(role(:alert)) == messages
+  boxes = tab.bounding_boxes(css(".new-tale :is(button, [role=alert])"))
+  expect boxes.size == 3 + messages.size
+  for i, box in boxes {
+    expect_in_view(tab, box, screen)
+    expect not boxes[..i].any(other => other.overlaps(box))
   }
 
-  expect tab.texts(role(:alert)) == ["A name can have up to 20 characters.", press_begin]
+  expect not tab.overflows_horizontally(css("html, .new-tale"))
 }
 
-test "on any upright phone, every button and message is whole and uncovered, and fits a finger" {
+test "on any upright phone, each button and message is whole and uncovered, and Begin works" {
   set_time_limit(2m)
-  (width, height) = each((360, 740), (320, 568), (360, 640), (390, 664), (412, 915))
-  tab = open_form_on_a_phone(width, height)
+  (width, height, has_touch) = each(
+    (360, 740, true),
+    (360, 740, false),
+    (320, 568, true),
+    (360, 640, true),
+    (390, 664, true),
+    (412, 915, true),
+  )
+  screen = BoundingBox { x: 0.0, y: 0.0, width: F64(width), height: F64(height) }
+  must_all_fit = height >= 740
+  tab = open_form_on_a_phone(width, height, has_touch)
   for absent in ["Nobody", "Auntie Maud"] {
-    for name in ["Ada", "", "W".repeat(21)] {
+    for name in ["Pip", "", "W".repeat(21), "Ada"] {
       tab.type("Stays at home", absent)
       tab.type("The child", name)
-      tab.scroll_by(css(".readers"), 0.0, -1000.0)
+      if not must_all_fit { tab.scroll_by(css(".readers"), 0.0, -1000.0) }
       wait(1s)
-      boxes = tab.bounding_boxes(css(".new-tale :is(button, [role=alert])"))
-      expect boxes.size == 3 + Int(absent != "Nobody") + Int(name != "Ada")
-      for i, box in boxes {
-        expect_in_view(tab, box)
-        expect not boxes[..i].any(other => other.overlaps(box))
+      var messages = List<Text>()
+      if name == "" {
+        messages.push("Each needs a name that nobody else in the story has.")
       }
 
-      expect tab.bounding_boxes(css(".new-tale button")).all(it => min(it.width, it.height) >= 44.0)
-      expect not tab.overflows_horizontally(css("html, .new-tale"))
+      if name.size > 20 { messages.push("A name can have up to 20 characters.") }
+      if absent != "Nobody" { messages.push(press_begin) }
+      expect_buttons_and_messages(tab, messages, screen)
+      if has_touch {
+        expect tab.bounding_boxes(css(".new-tale button"))
+          .all(it => min(it.width, it.height) >= 44.0)
+      }
+
+      if must_all_fit {
+        expect_in_view(tab, tab.bounding_box("Stays at home"), screen)
+        expect not tab.bounding_box(css(".who-comes"))
+          .overlaps(tab.bounding_box(css("form footer")))
+      }
     }
   }
+
+  tab.click("Begin")
+  expect not tab.overflows_horizontally(css("html"))
+  tab.click("New tale")
+  expect tab.value("Stays at home") == "maud"
 }

@@ -132,7 +132,8 @@ pub fn win(tab: BrowserTab) {
   pull(tab)
 }
 
-// This line wins the ordinary tale of family 529, which a first visit meets. It leaves out the goose.
+// This line wins the ordinary tale of family 529, which a first visit meets. It leaves out the
+// goose.
 pub const first_answer: List<(Text, Text)> = [
   ("the donkey", "the honey pot"),
   ("Granny Dot", "the sticky bun"),

@@ -2,7 +2,10 @@ import json
 import test_tabs { BrowserTab, css, open_tab }
 import ./line { Line }
 import ./old_saves { save_from_before_shares, save_from_before_staying_home }
-import ./play { apology, begin_tale, open_all_ready_to_win, open_save, open_small_tale, pull, recruit, reload_with, rename, saved_tale, saved_text, teller, win }
+import ./play {
+  apology, begin_tale, open_all_ready_to_win, open_save, open_small_tale, pull, recruit,
+  reload_with, rename, saved_tale, saved_text, teller, win,
+}
 import ./samples { deal, line_of, small_family, sorry }
 
 with test_tabs

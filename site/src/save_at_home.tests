@@ -4,7 +4,9 @@ import ./cast { Helper, Who }
 import ./generate { make_family }
 import ./home { leaving_at_home }
 import ./old_saves { save_from_before_staying_home, save_from_before_the_backup }
-import ./play { apology, begin_tale, open_save, pull, reload_with, rename, saved_tale, saved_text, teller }
+import ./play {
+  apology, begin_tale, open_save, pull, reload_with, rename, saved_tale, saved_text, teller,
+}
 
 with test_tabs
 
