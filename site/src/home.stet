@@ -1,10 +1,11 @@
 // Leaves one of the cast at home. The family's own answer may not hold together without them, so
 // this searches for another, and `Family.weighing` checks the line that's found.
 import ./cast { Helper }
-import ./conditions { mentions }
-import ./everyone { arrange }
+import ./conditions { Demand, mentions }
 import ./family { Family }
+import ./favors { Bargain }
 import ./line { Line }
+import ./search { arranged, with_one_more }
 
 pub fn leaving_at_home(family: Family, absent: Helper) -> Family {
   claim result.at_home == absent and not result.needs_everyone
@@ -32,34 +33,28 @@ pub fn leaving_at_home(family: Family, absent: Helper) -> Family {
 
   // Every family must be able to win, so the turnip is lighter still if no line can pull this much.
   lighter = family.weight - absent.strength
-  line = line_nearest_to(lighter, others)
+  line = line_nearest_to(lighter, others.offers, others.demands)
   others.weighing(min(lighter, line.strength()), line)
     else panic("the line that was found doesn't win")
 }
 
 // Of the lines in which nobody lets go, the weakest that can pull this weight, or else the
 // strongest.
-fn line_nearest_to(weight: Int, family: Family) -> Line {
-  var deals = ordinary_deals(family).map(deal => (deal.strength(), deal))
-  deals.sort_by(((strength, _)) => (max(weight - strength, 0), strength))
-  for (_, deal) in deals {
-    var line = copy deal
-    if arrange(edit line, 0, family.demands, 0) { return line }
-  }
+fn line_nearest_to(weight: Int, offers: [Bargain], demands: [Demand]) -> Line {
+  // These are all the ways of giving some of the helpers a whole favor that they asked for.
+  var lines: List<Line> = [Line()]
+  for offer in offers { lines.append(with_one_more(lines, [offer])) }
 
-  panic("even the parent and the child let go")
-}
-
-// A line for each way of giving some of the helpers a whole favor that they asked for.
-fn ordinary_deals(family: Family) -> List<Line> {
-  var deals: List<Line> = [Line()]
-  for offer in family.offers {
-    for deal in deals.filter(it => not it.has(offer.who) and it.rivals_for(offer).is_empty()) {
-      var line = copy deal
-      line.strike(offer)
-      deals.push(line)
+  var by_strength = Map<Int, List<Line>>()
+  for line in take lines { by_strength.get_or_insert(line.strength(), []).push(line) }
+  strengths = by_strength.keys().sorted()
+  enough = strengths.filter(it => it >= weight)
+  too_little = strengths.filter(it => it < weight)
+  for strength in enough + too_little.reversed() {
+    for line in by_strength[strength] {
+      if arranged(line, demands, 0) is some(found) { return found }
     }
   }
 
-  deals
+  panic("even the parent and the child let go")
 }
