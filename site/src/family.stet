@@ -83,44 +83,42 @@ pub fn Family.needing_everyone(self, line: Line) -> Family? {
       and family.at_home == @at_home
   }
 
-  is_answer = @helpers.all(who => line.has(who))
-    and line.bargains.all(it => @offers.has(it))
-    and line.hugs.all(hug => @demands.has(hug) and hug.is_broken(line))
-    and outcome(@demands, line.strength(), line) == :pulled_up
-  if not is_answer { return none }
+  has_everyone = @helpers.all(who => line.has(who))
+  if not has_everyone or not is_answer(line, @offers, @demands, line.strength()) { return none }
   Family { ..self, weight: line.strength(), winning_line: line, needs_everyone: true }
 }
 
-// The same family less one helper, and any terms that mention them. Its turnip takes no helpers at
-// all, until `weighing` gives it another.
-pub fn Family.without(self, absent: Helper) -> Family {
-  Family {
-    helpers: @helpers.filter(who => who != absent),
-    offers: @offers.filter(it => it.who != absent and it.favor != :apology(absent)),
-    demands: @demands.filter(it => it.who != absent and it.condition.subject() != absent),
-    weight: Line().strength(),
-    winning_line: Line(),
-    at_home: absent,
-  }
-}
-
-// The same family with an ordinary turnip of this weight, or none if this line doesn't pull it up.
-pub fn Family.weighing(self, weight: Int, line: Line) -> Family? {
+// The same family less one helper, with an ordinary turnip of this weight, or none if this line of
+// the others doesn't pull it up.
+pub fn Family.without(self, absent: Helper, weight: Int, line: Line) -> Family? {
   claim if result is some(family) {
     family.weight == weight
       and family.winning_line == line
       and not family.needs_everyone
-      and family.helpers == @helpers
-      and family.offers == @offers
-      and family.demands == @demands
-      and family.at_home == @at_home
+      and family.helpers == @helpers.filter(who => who != absent)
+      and (family.offers, family.demands) == @terms_without(absent)
+      and family.at_home == absent
   }
 
-  is_answer = line.is_ordinary()
-    and line.bargains.all(it => @offers.has(it))
-    and outcome(@demands, weight, line) == :pulled_up
-  if not is_answer { return none }
-  Family { ..self, weight, winning_line: line, needs_everyone: false }
+  (offers, demands) = @terms_without(absent)
+  if not line.is_ordinary() or not is_answer(line, offers, demands, weight) { return none }
+  helpers = @helpers.filter(who => who != absent)
+  Family { helpers, offers, demands, weight, winning_line: line, at_home: absent }
+}
+
+// The other helpers' offers and demands, less any that mention this one.
+pub fn Family.terms_without(self, absent: Helper) -> (List<Bargain>, List<Demand>) {
+  (
+    @offers.filter(it => it.who != absent and it.favor != :apology(absent)),
+    @demands.filter(it => it.who != absent and it.condition.subject() != absent),
+  )
+}
+
+// Whether this line keeps to these terms, has no hug to spare, and pulls up this weight.
+fn is_answer(line: Line, offers: [Bargain], demands: [Demand], weight: Int) -> Bool {
+  line.bargains.all(it => offers.has(it))
+    and line.hugs.all(hug => demands.has(hug) and hug.is_broken(line))
+    and outcome(demands, weight, line) == :pulled_up
 }
 
 // How many hugs the child has to give.

@@ -1,5 +1,5 @@
 // Leaves one of the cast at home. The family's own answer may not hold together without them, so
-// this searches for another, and `Family.weighing` checks the line that's found.
+// this searches for another, and `Family.without` checks the line that's found.
 import ./cast { Helper }
 import ./conditions { Demand, mentions }
 import ./family { Family }
@@ -26,15 +26,16 @@ pub fn leaving_at_home(family: Family, absent: Helper) -> Family {
     result.weight == family.weight and result.winning_line == family.winning_line
   }
 
-  others = family.without(absent)
   if not family.helpers.has(absent) {
-    return others.weighing(family.weight, family.winning_line) else panic("a stranger was missed")
+    return family.without(absent, family.weight, family.winning_line)
+      else panic("a stranger was missed")
   }
 
   // Every family must be able to win, so the turnip is lighter still if no line can pull this much.
   lighter = family.weight - absent.strength
-  line = line_nearest_to(lighter, others.offers, others.demands)
-  others.weighing(min(lighter, line.strength()), line)
+  (offers, demands) = family.terms_without(absent)
+  line = line_nearest_to(lighter, offers, demands)
+  family.without(absent, min(lighter, line.strength()), line)
     else panic("the line that was found doesn't win")
 }
 
