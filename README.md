@@ -136,7 +136,7 @@ It's in site/src, and its styles are in site/styles. The scripts in test/ check 
 | Part | Files |
 |-|-|
 | Rules | cast, favors, line, conditions, family, generate, search, everyone, home, tale, hints, supper, repeats |
-| The proof that the hints win | winnable |
+| The proofs about the hints | winnable |
 | Words | names, words, speech, refrain, narration, story |
 | State | game, save, recital, voice, taps |
 | Views | app, field, scene, cards, verses, book, new_tale, and the drawings in art/ |

@@ -1,10 +1,9 @@
 // Hints lead to the family's own winning line, a step at a time, working back from the turnip.
 // Its hugs come last. But a line that only lacks some of the hugs that are left is given those.
 import ./cast { Who }
-import ./conditions { Demand, hugs_move_nobody, is_parted_from_sharer }
-import ./family { more_hugs_still_win, nobody_can_be_spared }
+import ./conditions { Demand, is_parted_from_sharer }
+import ./family { more_hugs_still_win }
 import ./favors { Bargain }
-import ./line { Line }
 import ./names { Names }
 import ./speech { favor_name, stated }
 import ./tale { Tale }
@@ -94,46 +93,6 @@ pub fn next_hint(tale: Tale) -> Hint {
   :take_back(given.keys().first_where(hug => not needed.has(hug)) else panic("the hugs ran out"))
 }
 
-// If the hugs that are left can win the player's line as it stands, the hint is one of those hugs.
-pub proof fn own_line_is_kept(tale: Tale, hugged: Line) {
-  require hugged.bargains == tale.line.bargains
-    and every hug in tale.line.hugs { hugged.hugs.has(hug) }
-  require tale.family.allows(hugged) and tale.family.pull(hugged) == :pulled_up
-  require tale.family.pull(tale.line) != :pulled_up
-
-  claim next_hint(tale) is :hug(demand)
-    and hugged.hugs.has(demand)
-    and not tale.line.hugs.has(demand)
-
-  hugs_were_enough(tale, hugged)
-  prove tale.family.needs_everyone
-  prove every who in tale.family.helpers { hugged.has(who) } by {
-    if not hugged.has(who) { nobody_can_be_spared(tale.family, hugged, who) }
-  }
-
-  everyone_has_come(tale)
-}
-
-proof fn hugs_were_enough(tale: Tale, hugged: Line) {
-  require hugged.bargains == tale.line.bargains
-  require every hug in tale.line.hugs { hugged.hugs.has(hug) }
-  require hugged.hugs.size <= tale.family.hugs() and tale.family.pull(hugged) == :pulled_up
-
-  claim would_hugs_win(tale) and every demand in upsets(tale) { hugged.hugs.has(demand) }
-
-  hugs_move_nobody(tale.line, hugged)
-  prove every demand in tale.family.demands { not demand.is_upsetting(hugged) }
-  prove every demand in upsets(tale) { hugged.hugs.has(demand) and not tale.line.hugs.has(demand) }
-  pigeonhole(upsets(tale) + tale.line.hugs.keys(), hug => hug, hugged.hugs.keys())
-  prove upsets(tale).size <= tale.hugs_left()
-}
-
-proof fn everyone_has_come(tale: Tale) {
-  require every who in tale.family.helpers { tale.line.has(who) }
-
-  claim tale.present() == tale.family.helpers
-}
-
 // Whether the line would win as it stands, with no more hugs than are left. Where there are hugs, a
 // line is only strong enough if everyone is in it.
 pub fn would_hugs_win(tale: Tale) -> Bool {
@@ -152,18 +111,9 @@ pub fn upsets(tale: Tale) -> List<Demand> {
   tale.family.demands.filter(it => it.is_upsetting(tale.line))
 }
 
-// If a hug that's needed hasn't been given, and there are none left, one went to something else.
-proof fn one_is_to_spare(given: Set<Demand>, needed: Set<Demand>, missing: Demand) {
-  require given.size >= needed.size and needed.has(missing) and not given.has(missing)
-
-  claim any hug in given.keys() { not needed.has(hug) }
-
-  if every hug in given.keys() { needed.has(hug) } {
-    pigeonhole(given.keys(), hug => hug, needed.keys())
-  }
-}
-
-// Giving a treat would send away a helper who's meant to share it.
+// The next step toward this bargain of the winning line, which is usually to give the favor. But
+// that would send away a helper who's meant to have the other half. So if they have it already, the
+// step is to share it, once anyone else who has some has sat out.
 fn hint_toward(wanted: Bargain, tale: Tale) -> Hint {
   proved require tale.family.winning_line.bargains.has(wanted) and tale.asked.has(wanted.who)
   proved require not tale.line.bargains.has(wanted)
@@ -198,18 +148,6 @@ fn hint_toward(wanted: Bargain, tale: Tale) -> Hint {
   :share(wanted)
 }
 
-// How many places, counting from the turnip, have the same bargain in both lines.
-pub spec fn settled_places(line: [Bargain], answer: [Bargain]) -> Int {
-  opaque
-
-  claim 0 <= result <= min(line.size, answer.size)
-  claim every place in 0..result { line[place] == answer[place] }
-  claim result == min(line.size, answer.size) or line[result] != answer[result]
-
-  if line.size == 0 or answer.size == 0 or line[0] != answer[0] { return 0 }
-  1 + settled_places(line[1..], answer[1..])
-}
-
 pub fn Hint.text(self, tale: Tale, names: Names) -> Text {
   advice = match self {
     :pull => "This line will do it. Pull!"
@@ -225,4 +163,30 @@ pub fn Hint.text(self, tale: Tale, names: Names) -> Text {
   }
 
   "A little bird whispers, “{advice}”"
+}
+
+// The page runs nothing below here. These two serve `next_hint`'s own claims, on which the proofs
+// in winnable.stet rest.
+
+// How many places, counting from the turnip, have the same bargain in both lines.
+pub spec fn settled_places(line: [Bargain], answer: [Bargain]) -> Int {
+  opaque
+
+  claim 0 <= result <= min(line.size, answer.size)
+  claim every place in 0..result { line[place] == answer[place] }
+  claim result == min(line.size, answer.size) or line[result] != answer[result]
+
+  if line.size == 0 or answer.size == 0 or line[0] != answer[0] { return 0 }
+  1 + settled_places(line[1..], answer[1..])
+}
+
+// If a hug that's needed hasn't been given, and there are none left, one went to something else.
+proof fn one_is_to_spare(given: Set<Demand>, needed: Set<Demand>, missing: Demand) {
+  require given.size >= needed.size and needed.has(missing) and not given.has(missing)
+
+  claim any hug in given.keys() { not needed.has(hug) }
+
+  if every hug in given.keys() { needed.has(hug) } {
+    pigeonhole(given.keys(), hug => hug, needed.keys())
+  }
 }

@@ -1,7 +1,8 @@
-// The proof that nobody can lose. The page never runs this, but it makes the page's own moves.
+// The proofs about the hints: that they always win, so nobody can lose, and that they keep a line
+// that only lacks hugs. The page never runs this, but it makes the page's own moves.
 import ./cast { Who }
 import ./conditions { Demand, hugs_move_nobody }
-import ./family { Family }
+import ./family { Family, nobody_can_be_spared }
 import ./favors { Bargain }
 import ./hints { next_hint, settled_places, upsets, would_hugs_win }
 import ./line { Line, after_joining, after_striking, all_but }
@@ -194,4 +195,44 @@ proof fn filter_keeps_front(line: [Bargain], stays: fn(Bargain) -> Bool, places:
 
   filter_join(line[..places], line[places..], stays)
   filter_all(line[..places], stays)
+}
+
+// If the hugs that are left can win the player's line as it stands, the hint is one of those hugs.
+pub proof fn own_line_is_kept(tale: Tale, hugged: Line) {
+  require hugged.bargains == tale.line.bargains
+    and every hug in tale.line.hugs { hugged.hugs.has(hug) }
+  require tale.family.allows(hugged) and tale.family.pull(hugged) == :pulled_up
+  require tale.family.pull(tale.line) != :pulled_up
+
+  claim next_hint(tale) is :hug(demand)
+    and hugged.hugs.has(demand)
+    and not tale.line.hugs.has(demand)
+
+  hugs_were_enough(tale, hugged)
+  prove tale.family.needs_everyone
+  prove every who in tale.family.helpers { hugged.has(who) } by {
+    if not hugged.has(who) { nobody_can_be_spared(tale.family, hugged, who) }
+  }
+
+  everyone_has_come(tale)
+}
+
+proof fn hugs_were_enough(tale: Tale, hugged: Line) {
+  require hugged.bargains == tale.line.bargains
+  require every hug in tale.line.hugs { hugged.hugs.has(hug) }
+  require hugged.hugs.size <= tale.family.hugs() and tale.family.pull(hugged) == :pulled_up
+
+  claim would_hugs_win(tale) and every demand in upsets(tale) { hugged.hugs.has(demand) }
+
+  hugs_move_nobody(tale.line, hugged)
+  prove every demand in tale.family.demands { not demand.is_upsetting(hugged) }
+  prove every demand in upsets(tale) { hugged.hugs.has(demand) and not tale.line.hugs.has(demand) }
+  pigeonhole(upsets(tale) + tale.line.hugs.keys(), hug => hug, hugged.hugs.keys())
+  prove upsets(tale).size <= tale.hugs_left()
+}
+
+proof fn everyone_has_come(tale: Tale) {
+  require every who in tale.family.helpers { tale.line.has(who) }
+
+  claim tale.present() == tale.family.helpers
 }
