@@ -176,8 +176,7 @@ view HugButton(demand: Demand, is_hugged: Bool) {
     aria-label={if is_hugged { "Take back the hug from {@whom}" } else { "Hug {@whom}" }}
     disabled={not is_hugged and not game.tale.can_hug(demand)}
     on.click={
-      // The second half of a double click on Take back would give the hug again.
-      if event.click_count > 1 { return }
+      if taps.is_quick_repeat(event) { return }
       if is_hugged {
         game.take_back(demand)
       } else {

@@ -1,5 +1,8 @@
-// Makes a double tap, however slow, do what one tap does. The first may move any control under the
-// hand, so the second is stopped before it reaches one.
+// Guards against double taps on Share, Hug and Take back.
+//
+// A share or a hug may move any control under the hand, so its spot is held for one second, and a
+// tap there is stopped before it reaches one. Take back holds no spot, and only ignores the second
+// half of a quick double click.
 import browser
 
 const hold_time = 1s
@@ -42,6 +45,9 @@ pub fn ignore_repeats() {
     }
   }, capture: true)
 }
+
+// Take back turns into Hug, so the second half of a double click would give the hug again.
+pub fn is_quick_repeat(click: PointerEvent) -> Bool { click.click_count > 1 }
 
 fn is_on_held_spot(tap: MouseEvent) -> Bool {
   @held.any(spot => {
