@@ -64,46 +64,47 @@ pub fn Seat.deed(self, guests: [Seat], names: Names) -> Text {
     some(:apology(from)) if @who == first_to_forgive =>
       "forgave {names.of(from)}, and passed the butter."
     some(:apology(from)) => "forgave {names.of(from)}, and poured the lemonade."
+    none if @who == :parent => "ladled out seconds, and thirds."
+    none if @who == :child => "saved one seed for next year."
     none if @who == first_to_sit_out => "missed the last pull, but was welcome all the same."
-    none => without_a_favor(@who, @has_pulled)
+    none => after_sitting_out(@who, @has_pulled)
   }
 
   if @is_hugged { "{sentence} But a hug was best of all." } else { sentence }
 }
 
-table without_a_favor(who: Who, has_pulled: Bool) -> Str {
-  :parent  | _     => "ladled out seconds, and thirds."
-  :child   | _     => "saved one seed for next year."
-  :granny  | false => "sat this one out, but had baked the bread."
-  :granny  | true  => "helped earlier, and then baked the bread."
-  :grandpa | false => "dozed through the pulling, but woke up for the soup."
-  :grandpa | true  => "helped earlier, and then dozed until the soup came."
-  :aunt    | false => "sat this one out, but carried the table in one hand."
-  :aunt    | true  => "helped earlier, and carried the table in one hand."
-  :uncle   | false => "only watched, and said that he’d once caught a bigger one."
-  :uncle   | true  => "helped earlier, and said that he’d loosened it."
-  :fig     | false => "kept out of the line, but not out of the jam."
-  :fig     | true  => "helped earlier, and then got into the jam."
-  :tilly   | false => "sat this one out, but painted all the place cards."
-  :tilly   | true  => "helped earlier, and then painted all the place cards."
-  :maud    | false => "didn’t pull, but sang for her supper."
-  :maud    | true  => "helped earlier, and sang for her supper too."
-  :cow     | false => "stayed in the meadow, but brought the milk."
-  :cow     | true  => "helped earlier, and then brought the milk."
-  :donkey  | false => "wouldn’t budge for the turnip, but trotted to the table."
-  :donkey  | true  => "helped earlier, and was first to trot to the table."
-  :pig     | false => "stayed in the mud until the soup was ready."
-  :pig     | true  => "helped earlier, and then cooled off in the mud."
-  :goat    | false => "sat this one out, and ate a napkin."
-  :goat    | true  => "helped earlier, and then ate a napkin."
-  :dog     | false => "didn’t pull, but licked every plate clean."
-  :dog     | true  => "helped earlier, and licked every plate clean."
-  :cat     | false => "only watched, and took the softest chair."
-  :cat     | true  => "helped earlier, and then took the softest chair."
-  :goose   | false => "kept out of the line, but honked everyone in to supper."
-  :goose   | true  => "helped earlier, and honked everyone in to supper."
-  :mouse   | false => "sat this one out, but tidied up the crumbs."
-  :mouse   | true  => "helped earlier, and then tidied up the crumbs."
+table after_sitting_out(who: Who, has_pulled: Bool) -> Str {
+  :granny           | false => "sat this one out, but had baked the bread."
+  :granny           | true  => "helped earlier, and then baked the bread."
+  :grandpa          | false => "dozed through the pulling, but woke up for the soup."
+  :grandpa          | true  => "helped earlier, and then dozed until the soup came."
+  :aunt             | false => "sat this one out, but carried the table in one hand."
+  :aunt             | true  => "helped earlier, and carried the table in one hand."
+  :uncle            | false => "only watched, and said that he’d once caught a bigger one."
+  :uncle            | true  => "helped earlier, and said that he’d loosened it."
+  :fig              | false => "kept out of the line, but not out of the jam."
+  :fig              | true  => "helped earlier, and then got into the jam."
+  :tilly            | false => "sat this one out, but painted all the place cards."
+  :tilly            | true  => "helped earlier, and then painted all the place cards."
+  :maud             | false => "didn’t pull, but sang for her supper."
+  :maud             | true  => "helped earlier, and sang for her supper too."
+  :cow              | false => "stayed in the meadow, but brought the milk."
+  :cow              | true  => "helped earlier, and then brought the milk."
+  :donkey           | false => "wouldn’t budge for the turnip, but trotted to the table."
+  :donkey           | true  => "helped earlier, and was first to trot to the table."
+  :pig              | false => "stayed in the mud until the soup was ready."
+  :pig              | true  => "helped earlier, and then cooled off in the mud."
+  :goat             | false => "sat this one out, and ate a napkin."
+  :goat             | true  => "helped earlier, and then ate a napkin."
+  :dog              | false => "didn’t pull, but licked every plate clean."
+  :dog              | true  => "helped earlier, and licked every plate clean."
+  :cat              | false => "only watched, and took the softest chair."
+  :cat              | true  => "helped earlier, and then took the softest chair."
+  :goose            | false => "kept out of the line, but honked everyone in to supper."
+  :goose            | true  => "helped earlier, and honked everyone in to supper."
+  :mouse            | false => "sat this one out, but tidied up the crumbs."
+  :mouse            | true  => "helped earlier, and then tidied up the crumbs."
+  :parent or :child | _     => panic("the readers never sit out")
 }
 
 table enjoyment(treat: Treat) -> Str {
