@@ -120,14 +120,6 @@ pub fn Line.strength(self) -> Int {
 pub fn Line.strike(edit self, bargain: Bargain) {
   claim @bargains == after_striking(old @bargains, bargain)
 
-  // No other bargain is lost, unless it was for the same helper or favor, and none is made up.
-  claim @bargains.has(bargain)
-  claim every other in old @bargains {
-    if other.who != bargain.who and other.favor != bargain.favor { @bargains.has(other) }
-  }
-
-  claim every other in @bargains { other == bargain or (old @bargains).has(other) }
-
   rivals = @rivals_for(bargain)
   @hugs.retain(hug => not rivals.has(hug.who))
   @bargains.retain(it => it.who == bargain.who or it.favor != bargain.favor)

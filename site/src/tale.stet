@@ -111,9 +111,10 @@ pub fn Tale.ask(edit self, who: Who) {
 
 pub fn Tale.strike(edit self, bargain: Bargain) {
   spec is_welcome = old (@asked.has(bargain.who) and @family.offers.has(bargain) and not @is_won())
-  claim if is_welcome { @line.bargains.has(bargain) } else { identical(self, old self) }
   claim if is_welcome {
     @line.bargains == after_striking(old @line.bargains, bargain)
+  } else {
+    identical(self, old self)
   }
 
   if @is_won() or not @asked.has(bargain.who) or not @family.offers.has(bargain) { return }
