@@ -26,16 +26,16 @@ async function checkBook(page, title, saved, pages) {
 }
 
 // There's a page for each length of line, and this family's are as long as its kind of tale has.
-// Every helper has two long grudges, the most that anyone is dealt, and they all let go, which makes
-// the longest caption. Those at `huggedPlaces` in the winning line have one that lasts until a hug.
-async function longestTale(page, choice, huggedPlaces = []) {
+// Every helper has two long grudges, the most that anyone is dealt, and they all let go, which
+// makes the longest caption. At the `hugged` places of the winning line, one lasts until a hug.
+async function longestTale(page, choice, hugged = []) {
   const saved = await page.wonTale(choice, (answer) => {
     const shuffled = [1, 0].flatMap((parity) => answer.filter((_, place) => place % 2 === parity));
     return shuffled.map((_, last) => shuffled.slice(0, last + 1));
   });
   const { family, attempts } = saved.tale;
   const line = family.winning_line.bargains.map((bargain) => bargain.who);
-  const hugs = huggedPlaces.map((place) => ({ who: line[place], condition: { next_to: "granny" } }));
+  const hugs = hugged.map((place) => ({ who: line[place], condition: { next_to: "granny" } }));
   family.demands = line.flatMap((who, place) => [
     { who, condition: { next_to: line[place - 1] ?? "child" } },
     hugs.find((hug) => hug.who === who) ?? { who, condition: { wont_be_held_by: "dog" } },

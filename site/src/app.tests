@@ -1,6 +1,7 @@
 import test_tabs { css, open_tab, wait }
 import ./play {
-  begin_tale, open_all_ready_to_win, open_small_tale, pull, recruit, rename, teller, win,
+  begin_tale, open_all_ready_to_win, open_ready_to_win, open_small_tale, pull, recruit, rename,
+  teller, win,
 }
 
 with test_tabs
@@ -13,6 +14,17 @@ test "the tale opens with the parent and the child alone" {
     "holding on to Mama, who had planted a seed that was ever so wee,",
     "holding on to the turnip. A-one, two, three! Will it come? Give a pull, and we’ll see…",
   ]
+}
+
+test "the example in README.md goes from a first visit to the book" {
+  tab = open_ready_to_win()
+  expect tab.count(css(".helper")) == 7 and tab.texts(css(".gauge")) == ["Strength 21 of 21"]
+  pull(tab)
+  expect teller(tab) == "All 8 of them pulled together, and up came the turnip!"
+  tab.click("To supper!")
+  expect tab.is_visible("Page 4 of 4")
+  tab.click("Read from the start")
+  expect tab.texts(css(".open h2")) == ["Pip and the Enormous Turnip"]
 }
 
 test "the first pull falls short, and is remembered after a reload" {
